@@ -1,0 +1,14 @@
+// A flowchart, as the reader of a troubleshooter experiences it.
+
+// All that the reader sees at one step. Only a question has answers.
+pub data Screen { warnings: List<Text> = [], text: Text, answers: List<Text> = [] }
+
+// `next` has the step that each way on leads to, or none for a dead end. An instruction has one way
+// on, a question has one for each answer, and an ending has none.
+pub data Step { screen: Screen, next: List<Size?> }
+
+pub fn Step.is_question(self) -> Bool { not @screen.answers.is_empty() }
+pub fn Step.is_ending(self) -> Bool { @next.is_empty() }
+
+// Steps refer to each other by their positions. Each flow has a start, and flows may share steps.
+pub data Chart { steps: List<Step>, starts: List<Size> }

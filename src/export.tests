@@ -1,0 +1,60 @@
+fn with_steps(steps: Str) -> Export {
+  parse(`{"flows": [{"title": "Fix it", "start": "a"}], "steps": [` + steps + "]}")
+}
+
+fn refusal(steps: Str) -> Text {
+  _ = with_steps(steps) catch e { return e.message }
+  "accepted"
+}
+
+test "each kind of step has its ways on" {
+  export = with_steps(
+    `{"id": "a", "kind": "instruction", "text": "Open it.", "warnings": ["Hot."], "next": "b"},`
+      + `{"id": "b", "kind": "question", "text": "Lit?", "answers": [`
+      + `{"label": "Yes", "next": "c"}, {"label": "No", "next": "gone"}, {"label": "Dim"}]},`
+      + `{"id": "c", "kind": "ending", "text": "Done.", "title": "The end"},`
+      + `{"id": "d", "kind": "question", "text": "Well?"}`
+  )
+
+  expect export.chart.starts == [0] and export.flow_titles == ["Fix it"]
+  expect export.chart.steps == [
+    Step { screen: Screen { warnings: ["Hot."], text: "Open it." }, next: [1] },
+    Step { screen: Screen { text: "Lit?", answers: ["Yes", "No", "Dim"] }, next: [2, none, none] },
+    Step { screen: Screen { text: "Done." }, next: [] },
+    Step { screen: Screen { text: "Well?" }, next: [none] },
+  ]
+
+  expect export.sources[1] == Source { id: "b", title: none, next_ids: ["c", "gone", none] }
+  expect export.sources[2].title == "The end"
+}
+
+test "a text keeps its line breaks, and loses the space around them" {
+  expect tidy("\u{a0} Run: \r\n\n  ping  it\n") == "Run:\n\nping  it"
+  expect tidy(" \n ") fails :blank
+  expect tidy("a\rb") fails :control
+}
+
+test "a step that can't be read in just one way is refused" {
+  expect refusal(
+    `{"id": "a", "kind": "ending", "text": "x"}, {"id": "a", "kind": "ending", "text": "y"}`
+  ) == `step "a": another step has this id`
+  expect refusal(`{"id": "a", "kind": "ending", "text": "x", "next": "a"}`)
+    == `step "a": only an instruction may have a next step`
+  expect refusal(`{"id": "a", "kind": "instruction", "text": "x", "answers": [{"label": "y"}]}`)
+    == `step "a": only a question may have answers`
+  expect refusal(
+    `{"id": "a", "kind": "question", "text": "x", "answers": [{"label": "y"}, {"label": "y "}]}`
+  ) == `step "a": two answers have the same label`
+  expect refusal(`{"id": "a", "kind": "ending", "text": "x", "warnings": [""]}`)
+    == `step "a": a warning is blank`
+}
+
+test "a misspelled warning isn't skipped" {
+  expect refusal(`{"id": "a", "kind": "ending", "text": "x", "warning": "Hot."}`)
+    .contains("warning")
+}
+
+test "an export needs a flow, and a flow needs its start" {
+  expect parse(`{"flows": [], "steps": []}`) fails Invalid { message: "there are no flows" }
+  expect refusal("") == `flow "Fix it": its start, "a", isn't a step`
+}
