@@ -1,4 +1,5 @@
 // A flowchart, as the reader of a troubleshooter experiences it.
+import graph { Graph }
 
 // All that the reader sees at one step. Only a question has answers.
 pub data Screen { warnings: List<Text> = [], text: Text, answers: List<Text> = [] }
@@ -12,3 +13,12 @@ pub fn Step.is_ending(self) -> Bool { @next.is_empty() }
 
 // Steps refer to each other by their positions. Each flow has a start, and flows may share steps.
 pub data Chart { steps: List<Step>, starts: List<Size> }
+
+pub fn Chart.graph(self) -> Graph {
+  Graph.of(
+    @steps,
+    (edges, step) => for next in step.next {
+      if next is some(target) { edges.add(target) }
+    },
+  )
+}

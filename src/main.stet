@@ -3,8 +3,10 @@
 // This is the only module that touches files or the terminal.
 import cli
 import io
+import printf
 import system
 import ./export
+import ./findings
 
 // Turns troubleshooting flows into help articles.
 data Options {
@@ -24,8 +26,12 @@ fn read_export(file: cli.File) -> export.Export {
 
 fn run(options: Options) -> u8 {
   flows = read_export(options.export_file)
-  Console.print("Read {flows.chart.steps.size.with_noun("step", "steps")}.")
-  0
+  found = findings.find(flows.chart)
+  for finding in found {
+    Console.print(printf.replace_control_chars(finding.describe(flows)))
+  }
+
+  if found.is_empty() { 0 } else { 1 }
 }
 
 fn main() -> u8 {

@@ -1,0 +1,87 @@
+// Short ways for tests to make exports.
+import ./chart { Chart, Screen, Step }
+import ./export { Export, Source }
+
+// Makes an export from a sketch such as "a>b b?a,c, c", where a is an instruction that leads to b,
+// b is a question whose third answer leads nowhere, and c is an ending. A step's text is its id in
+// capitals. `starts` has the ids that flows start at.
+pub fn sketch(steps: Str, starts: Str = "a") -> Export {
+  var step_objects = List<Text>()
+  for word in steps.words() {
+    id = word.cut('>').0.cut('?').0
+    var fields: Text = `"kind": "ending"`
+    if word.cut('>').1 is some(next) { fields = `"kind": "instruction"` + next_field(next) }
+    if word.cut('?').1 is some(targets) {
+      var answers = List<Text>()
+      for way, next in targets.split(',').list() {
+        answers.push("\{\"label\": \"{answer_labels[way]}\"{next_field(next)}}")
+      }
+
+      fields = "\"kind\": \"question\", \"answers\": [{answers.join(", ")}]"
+    }
+
+    step_objects.push("\{\"id\": \"{id}\", \"text\": \"{id.upper_ascii()}\", {fields}}")
+  }
+
+  flows = starts.words().map(id => "\{\"title\": \"Flow {id}\", \"start\": \"{id}\"}")
+  export.parse("\{\"flows\": [{flows.join(", ")}], \"steps\": [{step_objects.join(", ")}]}")
+}
+
+const answer_labels: List<Text> = ["Yes", "No", "Maybe", "Other"]
+
+fn next_field(id: Str) -> Text {
+  if id.is_empty() { "" } else { ", \"next\": \"{id}\"" }
+}
+
+// A step for tests to generate. A way on goes some steps ahead, so that most steps are reached, or
+// else to any step at all, which makes loops.
+pub data DrawnStep { shape: DrawnShape, is_guarded: Bool, starts_a_flow: Int where 0 <= it < 16 }
+
+pub type DrawnShape =
+  | instruction(DrawnWay)
+  | either(DrawnWay, DrawnWay)
+  | any_of(DrawnWay, DrawnWay, DrawnWay)
+  | ending
+
+pub type Distance = Int where 1 <= it <= 6
+pub type DrawnWay = next | ahead(Distance) | anywhere(u8) | nowhere
+
+// Every step has a text of its own, and there's always an ending after the drawn ones.
+pub fn from_drawn(drawn: [DrawnStep]) -> Export {
+  var steps = List<Step>(), starts: List<Size> = [0]
+  for at, step in drawn {
+    ways: List<DrawnWay> = match step.shape {
+      :instruction(way) => [way]
+      :either(first, second) => [first, second]
+      :any_of(first, second, third) => [first, second, third]
+      :ending => []
+    }
+
+    screen = Screen {
+      warnings: if step.is_guarded { ["Mind {at}.", "Really."] } else { [] },
+      text: "Step {at}",
+      answers: if ways.size > 1 { copy answer_labels[..ways.size] } else { [] },
+    }
+
+    steps.push(Step { screen, next: ways.map(way => way.target(at, drawn.size)) })
+    if step.starts_a_flow == 7 { starts.push(at) }
+  }
+
+  steps.push(Step { screen: Screen { text: "The end" }, next: [] })
+  sources = List.filled_by(steps.size, at => Source {
+    id: "{at}",
+    title: none,
+    next_ids: steps[at].next.map(next => next.map(to => "{to}")),
+  })
+
+  Export { chart: Chart { steps, starts }, sources, flow_titles: starts.map(at => "Flow {at}") }
+}
+
+fn DrawnWay.target(self, from: Size, last: Size) -> Size? {
+  match self {
+    :next => from + 1
+    :ahead(distance) => min(from + distance, last)
+    :anywhere(position) => Int(position) % (last + 1)
+    :nowhere => none
+  }
+}
