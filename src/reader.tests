@@ -1,0 +1,62 @@
+import ./samples { sketch }
+
+const one = """
+  # One
+
+  1. A
+
+  2. <a id="step-2"></a>B
+
+     - **Yes:** C *Stop here.*
+
+     - **No:**
+
+       **2a.** D *Go back to [step 2](#step-2).*
+
+     - **Maybe:** *This guide goes no further.*
+
+     - **Other:** *Continue with [Two](two.md).*
+
+  """
+
+const two = "# Two\n\n1. E *Continue with [step 2 of One](one.md#step-2).*\n"
+
+fn edited(from: Str, to: Str) -> List<Page> {
+  [
+    Page { file: "one.md", text: one.replace(from, to) },
+    Page { file: "two.md", text: two.replace(from, to) },
+    Page { file: "three.md", text: "# Three\n\n*Continue with [One](one.md).*\n" },
+  ]
+}
+
+test "the articles read as a chart" {
+  reading = read_back(edited("A", "A"))
+  expect reading.chart == sketch("a>b b?c,d,,e c d>b e>b", starts: "a e a").chart
+  expect reading.extents.map(extent => (extent.step_count, extent.depth))
+    == [(4, 1), (1, 0), (0, 0)]
+}
+
+table Slip     | from: Str       | to: Str                   | reason: Str {
+  no_article   | "(two.md)"      | "(2.md)"                  | "there's no article 2.md"
+  no_anchor    | `id="step-2"`   | `id="x"`                  | "there's no anchor step-2"
+  wrong_number | "[step 2]"      | "[step 1]"                | "the link to step 2 says step 1"
+  wrong_title  | "[Two]"         | "[One]"                   | "the link to Two says One"
+  same_label   | "**2a.**"       | "**2.**"                  | "two steps have the same name"
+  same_anchor  | "1. A"          | `1. <a id="step-2"></a>A` | "two steps have the same name"
+  open_end     | " *Stop here.*" | ""                        | "a list ends without saying what to do next"
+  bare_stop    | "C *Stop"       | "*Stop"                   | "a case stops without a step"
+  stray_cases  | "</a>B"         | "</a>B *Stop here.*"      | "there are cases without a question"
+}
+
+test "a broken link or an unclear step is refused" {
+  slip = each(Slip.all)
+  expect read_back(edited(slip.from, slip.to)) fails Unreadable {
+    file: "one.md",
+    reason: slip.reason,
+  }
+}
+
+test "two articles can't have the same file" {
+  page = Page { file: "a.md", text: "# A\n\n1. A *Stop here.*\n" }
+  expect read_back([page, page]) fails Unreadable { reason: "two articles have this name", .. }
+}
