@@ -12,3 +12,10 @@ pub data Article { title: Text, start: Size, entries: List<Entry> }
 
 // An article as it's saved.
 pub data Page { file: Text, text: Text }
+
+pub type Count = Int where it >= 1
+
+pub data Limits {
+  max_steps: Count,  // in one article
+  max_depth: Count,  // A question's cases are one level, so there has to be room for that.
+}

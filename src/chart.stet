@@ -22,3 +22,17 @@ pub fn Chart.graph(self) -> Graph {
     },
   )
 }
+
+pub spec type Sight = screen(Screen) | dead_end
+
+// What a reader sees, in order, if they start at `at` and take each of these ways in turn. The walk
+// is over if a step has no such way.
+pub spec fn walk(chart: Chart, at: Size?, ways: [Int]) -> [Sight] {
+  decreases ways.size
+
+  here = at else return [:dead_end]
+  step = chart.steps.get(here) else return []
+  way = ways.first() else return [:screen(step.screen)]
+  next = step.next.get(way) else return [:screen(step.screen)]
+  [:screen(step.screen)] + walk(chart, next, ways[1..])
+}

@@ -1,0 +1,121 @@
+// Decides whether finished articles may be saved. The code that lays them out has no say in it.
+import ./article { Limits, Page }
+import ./chart { Chart, Step, walk }
+import ./reader { Reading }
+
+// The articles are wrong, which is a bug in this program.
+pub data Mismatch { reason: Text }
+
+// The first pages have to be those of the original's flows, in order.
+pub fn verify(original: Chart, limits: Limits, pages: [Page]) {
+  claim if succeeds {
+    reader.read_back(pages) returns reading
+      and leads_the_same_way(reading.chart, original)
+      and is_within(reading, limits)
+  }
+
+  reading = reader.read_back(pages) catch e { fail Mismatch { reason: "{e.file}: {e.reason}" } }
+  for extent in reading.extents {
+    if extent.step_count > limits.max_steps { fail Mismatch { reason: "an article is too long" } }
+    if extent.depth > limits.max_depth { fail Mismatch { reason: "an article nests too deeply" } }
+  }
+
+  if not is_equivalent(reading.chart, original) {
+    fail Mismatch { reason: "the articles don't lead through the same steps as the flows" }
+  }
+}
+
+pub spec fn is_within(reading: Reading, limits: Limits) -> Bool {
+  every extent in reading.extents {
+    extent.step_count <= limits.max_steps and extent.depth <= limits.max_depth
+  }
+}
+
+// In every flow, any answers show the same warnings, texts and choices, in the same order.
+pub spec fn leads_the_same_way(written: Chart, original: Chart) -> Bool {
+  written.starts.size >= original.starts.size and every flow, start in original.starts {
+    every ways: List<Int> {
+      walk(written, written.starts[flow], ways) == walk(original, start, ways)
+    }
+  }
+}
+
+fn is_equivalent(written: Chart, original: Chart) -> Bool {
+  claim if result { leads_the_same_way(written, original) }
+
+  if written.starts.size < original.starts.size { return false }
+  origins = guess_origins(written, original) else return false
+  if not is_copy(written, original, origins) { return false }
+  for flow, start in original.starts {
+    invariant every earlier in 0..flow {
+      is_same_place(written.starts[earlier], original.starts[earlier], origins)
+    }
+
+    if not is_same_place(written.starts[flow], start, origins) { return false }
+  }
+
+  prove every flow, start in original.starts {
+    every ways: List<Int> {
+      walk(written, written.starts[flow], ways) == walk(original, start, ways)
+    }
+  } by {
+    copies_walk_alike(written, original, origins, written.starts[flow], start, ways)
+  }
+
+  true
+}
+
+// Walks both charts side by side, to find the original of each written step. It returns none if
+// there's a written step that nobody gets to.
+fn guess_origins(written: Chart, original: Chart) -> List<Size>? {
+  var origins = List<Size?>.filled(written.steps.size, none), pairs = List<(Size, Size)>()
+  for flow, start in original.starts { pairs.push((written.starts[flow], start)) }
+  while pairs.pop() is some((at, origin)) {
+    if origins[at] is not none { continue }
+    origins[at] = origin
+    for way, next in written.steps[at].next {
+      if next is some(to) and original.steps[origin].next.get(way) is some(some(original_to)) {
+        pairs.push((to, original_to))
+      }
+    }
+  }
+
+  if origins.has(none) { none } else { origins.filter_map(origin => origin) }
+}
+
+// Whether each written step looks like its origin, and leads on to copies of the same steps.
+fn is_copy(written: Chart, original: Chart, origins: [Size]) -> Bool {
+  origins.size == written.steps.size and every at, step in written.steps {
+    origins[at] < original.steps.size and is_step_copy(step, original.steps[origins[at]], origins)
+  }
+}
+
+fn is_step_copy(step: Step, origin: Step, origins: [Size]) -> Bool {
+  step.screen == origin.screen
+    and step.next.size == origin.next.size
+    and every way, next in step.next { is_same_place(next, origin.next[way], origins) }
+}
+
+fn is_same_place(written: Size?, original: Size?, origins: [Size]) -> Bool {
+  at = written else return original is none
+  at < origins.size and original == origins[at]
+}
+
+proof fn copies_walk_alike(
+  written: Chart,
+  original: Chart,
+  origins: List<Size>,
+  at: Size?,
+  origin: Size?,
+  ways: [Int],
+) {
+  require is_copy(written, original, origins), is_same_place(at, origin, origins)
+  claim walk(written, at, ways) == walk(original, origin, ways)
+  decreases ways.size
+
+  if at is some(here) and ways.first() is some(way) and 0 <= way < written.steps[here].next.size {
+    next = written.steps[here].next[way]
+    original_next = original.steps[origins[here]].next[way]
+    copies_walk_alike(written, original, origins, next, original_next, ways[1..])
+  }
+}

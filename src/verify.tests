@@ -1,0 +1,60 @@
+import ./samples { sketch }
+
+const page = """
+  # Flow a
+
+  1. <a id="step-1"></a>**Warning:** Hot.\\
+     A
+
+  2. <a id="step-2"></a>B
+
+     - **Yes:** C *Stop here.*
+
+     - **No:**
+
+       **2a.** D
+
+       - **Yes:** C *Stop here.*
+
+       - **No:** *Go back to [step 1](#step-1).*
+
+  """
+
+fn verdict(text: Str, max_steps: Int = 5, max_depth: Int = 2) -> Text {
+  var original = sketch("a>b b?c,d c d?c,a").chart
+  original.steps[0].screen.warnings = ["Hot."]
+  verify(original, Limits { max_steps, max_depth }, [Page { file: "a.md", text }]) catch e {
+    return e.reason
+  }
+
+  "passed"
+}
+
+test "faithful articles pass, even if they repeat a step" { expect verdict(page) == "passed" }
+
+test "each limit is exact" {
+  expect verdict(page, max_steps: 4) == "an article is too long"
+  expect verdict(page, max_depth: 1) == "an article nests too deeply"
+}
+
+table Slip           | from: Str                      | to: Str {
+  lost_warning       | "**Warning:** Hot.\\\n   "     | ""
+  warning_as_text    | "**Warning:** Hot.\\\n   "     | "Hot.<br>"
+  other_text         | "D"                            | "E"
+  other_answer       | "**No:** *Go"                  | "**Never:** *Go"
+  lost_case          | "\n\n     - **No:** *Go back to [step 1](#step-1).*" | ""
+  skipped_step       | "[step 1](#step-1)"            | "[step 2](#step-2)"
+  new_dead_end       | "Go back to [step 1](#step-1)" | "This guide goes no further"
+  ending_as_dead_end | "Stop here"                    | "This guide goes no further"
+  extra_step         | "(#step-1).*"                  | "(#step-1).*\n\n3. C *Stop here.*"
+}
+
+test "any change to what the reader sees is caught" {
+  slip = each(Slip.all)
+  expect verdict(page.replace(slip.from, slip.to), max_steps: 6)
+    == "the articles don't lead through the same steps as the flows"
+}
+
+test "a broken link is caught" {
+  expect verdict(page.replace("(#step-1)", "(#top)")) == "a.md: there's no anchor top"
+}
