@@ -51,6 +51,7 @@ fn fits_on_case_line(chart: Chart, entries: [Entry], at: Size) -> Bool {
   entry = entries[at]
   step = chart.steps[entry.step]
   entries[at - 1].is_case()
+    and entries[at - 1].depth == entry.depth
     and not has_step_below(entries, at)
     and step.screen.warnings.is_empty()
     and not step.is_question()

@@ -1,7 +1,18 @@
-// Chooses the names of the articles' files.
+// Chooses articles' titles, and the names of their files.
 import unicode
 
 const max_slug_bytes = 80  // Well within what file systems allow.
+
+const max_title_characters = 60
+
+// Makes a title from the first sentence of a step's text, for when the export gives none.
+pub fn title_from(text: Str) -> Text {
+  line = text.cut('\n').0
+  sentence = unicode.trim(line.cut_text(". ").0.trim_suffix("."))
+  if sentence.is_empty() { return line }
+  start = unicode.first_graphemes(sentence, max_title_characters)
+  if start == sentence { sentence } else { start.cut_last(' ').0 + "…" }
+}
 
 // Returns a different name for each title. Of titles that are alike, the first gets the plain name.
 pub fn file_names(titles: [Text]) -> List<Text> {
@@ -29,6 +40,11 @@ fn slug(title: Str) -> Text {
   joined = words.filter(word => not word.is_empty()).join("-")
   if joined.is_empty() { "article" } else { joined.first_bytes(max_slug_bytes).trim_chars("-") }
 }
+
+expect title_from("Call us. We're open all day.") == "Call us"
+expect title_from("Is it on?\nLook closely.") == "Is it on?"
+expect title_from("A" + " very".repeat(20)) == "A" + " very".repeat(11) + "…"
+expect title_from(".") == "."
 
 expect file_names(["Wi-Fi won't connect!", "../Écran noir", "???"])
   == ["wi-fi-wont-connect.md", "écran-noir.md", "article.md"]

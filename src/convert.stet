@@ -1,0 +1,53 @@
+// Turns an export into finished articles.
+import ./article { Article, Limits, Page }
+import ./export { Export }
+import ./markdown
+import ./naming
+import ./outline
+import ./parts
+import ./reader
+import ./shape { Shape }
+import ./verify
+
+// The flows' own articles come first, in order.
+pub fn convert(export: Export, limits: Limits) -> List<Page> {
+  claim if succeeds {
+    reader.read_back(result) returns reading
+      and verify.leads_the_same_way(reading.chart, export.chart)
+      and verify.is_within(reading, limits)
+  }
+
+  pages = lay_out(export, limits)
+  verify.verify(export.chart, limits, pages)
+  pages
+}
+
+fn lay_out(export: Export, limits: Limits) -> List<Page> {
+  chart = export.chart
+  shape = Shape(chart)
+  var heads = Set.of(chart.starts)
+  heads.extend(shape.order.filter(step => shape.parent(step) is none))
+
+  var articles = List<Article>(), flow_at = Map<Size, Size>()
+  for flow, start in chart.starts {
+    articles.push(Article { title: export.flow_titles[flow], start, entries: [] })
+    if not flow_at.has(start) { flow_at[start] = flow }
+  }
+
+  for entries in outline.outline(chart, heads, limits) {
+    head = entries[0].step
+    flow = flow_at.get(head)
+    title = if flow is some(at) { export.flow_titles[at] } else { title_of(export, head) }
+    for index, part in parts.split(chart, entries, limits.max_steps) {
+      part_title = if index == 0 { title } else { "{title} (part {index + 1})" }
+      article = Article { title: part_title, start: part[0].step, entries: part }
+      if index == 0 and flow is some(at) { articles[at] = article } else { articles.push(article) }
+    }
+  }
+
+  markdown.write(chart, articles)
+}
+
+fn title_of(export: Export, step: Size) -> Text {
+  export.sources[step].title else naming.title_from(export.chart.steps[step].screen.text)
+}

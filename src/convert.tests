@@ -1,0 +1,48 @@
+import ./samples { DrawnStep, from_drawn, sketch }
+
+fn texts(steps: Str, starts: Str = "a", max_steps: Int = 20) -> List<Text> {
+  convert(sketch(steps, starts), Limits { max_steps, max_depth: 2 }).map(page => page.text)
+}
+
+test "a long flow goes on in a second part" {
+  expect texts("a>b b>c c>d d", max_steps: 2) == [
+    "# Flow a\n\n1. A\n\n2. B *Continue with [Flow a (part 2)](flow-a-part-2.md).*\n",
+    "# Flow a (part 2)\n\n1. C\n\n2. D *Stop here.*\n",
+  ]
+}
+
+test "flows that start at the same step each have an article" {
+  expect texts("a", starts: "a a")
+    == ["# Flow a\n\n1. A *Stop here.*\n", "# Flow a\n\n*Continue with [Flow a](flow-a.md).*\n"]
+}
+
+test "an unreachable step is left out, and a dead end says that it is one" {
+  expect texts("a>gone b>a") == ["# Flow a\n\n1. A *This guide goes no further.*\n"]
+}
+
+test "branches that meet inside a case meet at a labeled step" {
+  expect texts("a?b,d b?c,c c>d d")[0].contains(`**1b.** <a id="step-1b"></a>C`)
+}
+
+type SmallCount = Int where 1 <= it <= 4
+
+// `convert` fails unless its articles are right, so these show that it never has to give up.
+test "any chart converts" (drawn: List<DrawnStep>, max_depth: SmallCount) {
+  expect convert(from_drawn(drawn), Limits { max_steps: each(1, 3, 8, 1000), max_depth }) succeeds
+}
+
+test "every chart of three steps converts" {
+  ways = ["a", "b", "c", ""]
+  var shapes: List<Text> = [""]
+  for first in ways {
+    shapes.push(">{first}")
+    for second in ways { shapes.push("?{first},{second}") }
+  }
+
+  limits = Limits { max_steps: each(2, 20), max_depth: 2 }
+  for a in shapes {
+    for b in shapes {
+      for c in shapes { expect convert(sketch("a{a} b{b} c{c}"), limits) succeeds }
+    }
+  }
+}
