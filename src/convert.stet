@@ -1,32 +1,30 @@
 // Turns an export into finished articles.
-import ./article { Article, Limits, Page }
+import ./article { Article, Count, Limits, Page }
+import ./division
 import ./export { Export }
 import ./markdown
 import ./naming
 import ./outline
 import ./parts
 import ./reader
-import ./shape { Shape }
 import ./verify
 
 // The flows' own articles come first, in order.
-pub fn convert(export: Export, limits: Limits) -> List<Page> {
+pub fn convert(export: Export, limits: Limits, min_shared: Count) -> List<Page> {
   claim if succeeds {
     reader.read_back(result) returns reading
       and verify.leads_the_same_way(reading.chart, export.chart)
       and verify.is_within(reading, limits)
   }
 
-  pages = lay_out(export, limits)
+  pages = lay_out(export, limits, min_shared)
   verify.verify(export.chart, limits, pages)
   pages
 }
 
-fn lay_out(export: Export, limits: Limits) -> List<Page> {
+fn lay_out(export: Export, limits: Limits, min_shared: Count) -> List<Page> {
   chart = export.chart
-  shape = Shape(chart)
-  var heads = Set.of(chart.starts)
-  heads.extend(shape.order.filter(step => shape.parent(step) is none))
+  heads = division.choose_heads(chart, limits, min_shared)
 
   var articles = List<Article>(), flow_at = Map<Size, Size>()
   for flow, start in chart.starts {

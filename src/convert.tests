@@ -1,7 +1,8 @@
 import ./samples { DrawnStep, from_drawn, sketch }
 
 fn texts(steps: Str, starts: Str = "a", max_steps: Int = 20) -> List<Text> {
-  convert(sketch(steps, starts), Limits { max_steps, max_depth: 2 }).map(page => page.text)
+  convert(sketch(steps, starts), Limits { max_steps, max_depth: 2 }, min_shared: 3)
+    .map(page => page.text)
 }
 
 test "a long flow goes on in a second part" {
@@ -9,6 +10,18 @@ test "a long flow goes on in a second part" {
     "# Flow a\n\n1. A\n\n2. B *Continue with [Flow a (part 2)](flow-a-part-2.md).*\n",
     "# Flow a (part 2)\n\n1. C\n\n2. D *Stop here.*\n",
   ]
+}
+
+test "a shared ending is written once, under its own title" {
+  var flows = sketch("a>x b>x x>y y>z z", starts: "a b")
+  flows.sources[2].title = "Get help"
+  expect convert(flows, Limits { max_steps: 20, max_depth: 2 }, min_shared: 3)
+      .map(page => page.text)
+    == [
+      "# Flow a\n\n1. A *Continue with [Get help](get-help.md).*\n",
+      "# Flow b\n\n1. B *Continue with [Get help](get-help.md).*\n",
+      "# Get help\n\n1. X\n\n2. Y\n\n3. Z *Stop here.*\n",
+    ]
 }
 
 test "flows that start at the same step each have an article" {
@@ -27,8 +40,12 @@ test "branches that meet inside a case meet at a labeled step" {
 type SmallCount = Int where 1 <= it <= 4
 
 // `convert` fails unless its articles are right, so these show that it never has to give up.
-test "any chart converts" (drawn: List<DrawnStep>, max_depth: SmallCount) {
-  expect convert(from_drawn(drawn), Limits { max_steps: each(1, 3, 8, 1000), max_depth }) succeeds
+test "any chart converts" (drawn: List<DrawnStep>, max_depth: SmallCount, min_shared: SmallCount) {
+  expect convert(
+    from_drawn(drawn),
+    Limits { max_steps: each(1, 3, 8, 1000), max_depth },
+    min_shared,
+  ) succeeds
 }
 
 test "every chart of three steps converts" {
@@ -42,7 +59,9 @@ test "every chart of three steps converts" {
   limits = Limits { max_steps: each(2, 20), max_depth: 2 }
   for a in shapes {
     for b in shapes {
-      for c in shapes { expect convert(sketch("a{a} b{b} c{c}"), limits) succeeds }
+      for c in shapes {
+        expect convert(sketch("a{a} b{b} c{c}"), limits, min_shared: 2) succeeds
+      }
     }
   }
 }

@@ -17,6 +17,7 @@ data Options {
   folder: cli.File,       // a new or empty folder for the articles
   max_steps: Count = 20,  // the most steps in one article
   max_depth: Count = 2,   // the most levels of indented cases
+  min_shared: Count = 4,  // the fewest shared steps that get an article of their own
 }
 
 Options is cli.Cli { export_file as "EXPORT", folder as "FOLDER" }
@@ -56,7 +57,7 @@ fn run(options: Options) -> u8 {
 
   flows = read_export(options.export_file)
   limits = Limits { max_steps: options.max_steps, max_depth: options.max_depth }
-  pages = convert.convert(flows, limits) catch e {
+  pages = convert.convert(flows, limits, options.min_shared) catch e {
     fail Failure { trouble: :bug, message: "nothing was saved, because of a bug: {e.reason}" }
   }
 

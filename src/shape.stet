@@ -50,3 +50,13 @@ pub fn Shape.children(self, step: Size) -> List<Size> {
   children = @dominators.tree.successors(step).map(child => Size(child))
   children.sorted_by(child => (@is_meeting(child), @ranks[child]))
 }
+
+// A step's position in `order`, which is after all the steps that dominate it.
+pub fn Shape.rank(self, step: Size) -> Size { @ranks[step] }
+
+// For a way from one step to another, the rank of the nearest step that dominates both, or -1 if
+// none does.
+pub fn Shape.scope_of(self, from: Size, to: Size) -> Int {
+  if @dominators.dominates(to, from) { return @rank(to) }
+  if @parent(to) is some(parent) { @rank(parent) } else { -1 }
+}

@@ -1,0 +1,113 @@
+// Chooses the steps that articles start at, which are called heads.
+import graph { Dominators, Graph }
+import ./article { Count, Limits }
+import ./chart { Chart }
+import ./outline { max_case_steps }
+import ./shape { Shape }
+
+// A step together with the steps that it dominates.
+data Stretch {
+  size: Size = 1,             // This leaves out what has been moved to other articles.
+  has_meeting: Bool = false,  // Whether branches meet anywhere after its first step.
+
+  // The nearest step that dominates all that it leads to, apart from other articles, as a rank in
+  // the shape's order. If that's its own first step, then nobody has to come back from it.
+  scope: Int = 0,
+}
+
+type Divider {
+  chart: read Chart,
+  shape: read Shape,
+  limits: Limits,
+  stretches: List<Stretch>,
+  heads: Set<Size>,
+}
+
+// The flows' starts come first. `min_shared` is how many steps make a shared stretch long.
+pub fn choose_heads(chart: Chart, limits: Limits, min_shared: Count) -> Set<Size> {
+  shape = Shape(chart)
+  stretches = List.filled(chart.steps.size, Stretch {})
+  var divider = Divider { chart, shape, limits, stretches, heads: Set.of(chart.starts) }
+  dominated = count_dominated(chart, shape)
+  inevitable = post_dominators(chart)
+  for step in reverse shape.order {
+    divider.move_long_branches(step)
+    stretch = divider.measure(step)
+    divider.stretches[step] = stretch
+    parent = shape.parent(step) else {
+      divider.heads.add(step)
+      continue
+    }
+
+    // Where branches meet, the numbering usually just goes on. But not if the branches fill an
+    // article by themselves, or if this is an ending that only some of the readers get to.
+    is_far = dominated[parent] - dominated[step] >= limits.max_steps
+    is_one_ending = not stretch.has_meeting and not inevitable.dominates(step, parent)
+    is_long_and_shared = shape.is_meeting(step) and stretch.size >= min_shared
+    if is_long_and_shared and divider.stands_alone(step) and (is_far or is_one_ending) {
+      divider.heads.add(step)
+    }
+  }
+
+  var heads = Set.of(chart.starts)
+  heads.extend(shape.order.filter(step => divider.heads.has(step)))
+  heads
+}
+
+// How many steps each step dominates, counting itself.
+fn count_dominated(chart: Chart, shape: Shape) -> List<Size> {
+  var counts = List<Size>.filled(chart.steps.size, 1)
+  for step in reverse shape.order {
+    if shape.parent(step) is some(parent) { counts[parent] += counts[step] }
+  }
+
+  counts
+}
+
+// In the result, a step dominates another if no reader can finish from the other without passing
+// it.
+fn post_dominators(chart: Chart) -> Dominators {
+  finish = chart.steps.size
+  edges = Graph.filled_by(finish + 1, (edges, at) => if chart.steps.get(at) is some(step) {
+    if step.is_ending() { edges.add(finish) }
+    for next in step.next { edges.add(next else finish) }
+  })
+
+  edges.reversed().dominators(finish)
+}
+
+fn Divider.kept_children(self, step: Size) -> List<Size> {
+  @shape.children(step).filter(child => not @heads.has(child))
+}
+
+fn Divider.stands_alone(self, step: Size) -> Bool { @stretches[step].scope == @shape.rank(step) }
+
+fn Divider.measure(self, step: Size) -> Stretch {
+  var stretch = Stretch { scope: @shape.rank(step) }
+  for next in @chart.steps[step].next {
+    target = next else continue
+    if not @heads.has(target) {
+      stretch.scope = min(stretch.scope, @shape.scope_of(step, target))
+    }
+  }
+
+  for child in @shape.children(step) {
+    if @shape.is_meeting(child) or @stretches[child].has_meeting { stretch.has_meeting = true }
+    if @heads.has(child) { continue }
+    stretch.size += @stretches[child].size
+    stretch.scope = min(stretch.scope, @stretches[child].scope)
+  }
+
+  stretch
+}
+
+// If a question's branches don't fit in one article, the longest stays and the other long ones go.
+fn Divider.move_long_branches(edit self, step: Size) {
+  children = @kept_children(step)
+  if 1 + children.sum(child => @stretches[child].size) <= @limits.max_steps { return }
+  longest = children.max_by(child => @stretches[child].size)
+  for child in children {
+    is_long_branch = not @shape.is_meeting(child) and @stretches[child].size > max_case_steps
+    if is_long_branch and child != longest and @stands_alone(child) { @heads.add(child) }
+  }
+}

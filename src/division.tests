@@ -1,0 +1,40 @@
+import ./samples { sketch }
+
+fn heads(steps: Str, starts: Str = "a", max_steps: Int = 20) -> Text {
+  flows = sketch(steps, starts)
+  chosen = choose_heads(flows.chart, Limits { max_steps, max_depth: 2 }, min_shared: 3)
+  chosen.map(step => flows.sources[step].id).join(" ")
+}
+
+test "what two flows share is an article" {
+  expect heads("a>x b>x x>y y>z z", starts: "a b") == "a b x"
+}
+
+test "where all branches meet, the article goes on, unless they've filled it" {
+  steps = "a?b,c b>x c>x x>y y>z z"
+  expect heads(steps) == "a"
+  expect heads(steps, max_steps: 3) == "a x"
+}
+
+test "an ending that some branches share is an article, if it's long" {
+  expect heads("a?b,c b?d,x c?e,x d e x>y y>z z") == "a x"
+  expect heads("a?b,c b?d,x c?e,x d e x>z z") == "a"
+}
+
+test "a check that may fix the problem doesn't start a new article after it" {
+  expect heads("a?b,d b?c,d c d?e,g e?f,g f g>h h") == "a"
+}
+
+test "a stretch that sends the reader back stays where it is" {
+  expect heads("a>b b?c,d c?e,x d?f,x e f x>y y>z z>b") == "a"
+}
+
+test "a stretch may start the flow over, or loop by itself, and still be an article" {
+  expect heads("a?b,c b?d,x c?e,x d e x>y y>z z?x,a") == "a x"
+}
+
+test "a long branch is an article only if there's no room for it" {
+  steps = "a?b,m b>c c>d d>e e>f f>g g m>n n>o o>p p>q q>r r>s s"
+  expect heads(steps, max_steps: 14) == "a"
+  expect heads(steps, max_steps: 13) == "a b"
+}
