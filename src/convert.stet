@@ -7,6 +7,7 @@ import ./naming
 import ./outline
 import ./parts
 import ./reader
+import ./repeats { Separated }
 import ./verify
 
 // The flows' own articles come first, in order.
@@ -23,8 +24,8 @@ pub fn convert(export: Export, limits: Limits, min_shared: Count) -> List<Page> 
 }
 
 fn lay_out(export: Export, limits: Limits, min_shared: Count) -> List<Page> {
-  chart = export.chart
-  heads = division.choose_heads(chart, limits, min_shared)
+  first_heads = division.choose_heads(export.chart, limits, min_shared)
+  Separated { chart, heads, origins } = repeats.separate(export.chart, first_heads)
 
   var articles = List<Article>(), flow_at = Map<Size, Size>()
   for flow, start in chart.starts {
@@ -35,7 +36,7 @@ fn lay_out(export: Export, limits: Limits, min_shared: Count) -> List<Page> {
   for entries in outline.outline(chart, heads, limits) {
     head = entries[0].step
     flow = flow_at.get(head)
-    title = if flow is some(at) { export.flow_titles[at] } else { title_of(export, head) }
+    title = if flow is some(at) { export.flow_titles[at] } else { title_of(export, origins[head]) }
     for index, part in parts.split(chart, entries, limits.max_steps) {
       part_title = if index == 0 { title } else { "{title} (part {index + 1})" }
       article = Article { title: part_title, start: part[0].step, entries: part }

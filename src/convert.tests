@@ -24,6 +24,16 @@ test "a shared ending is written once, under its own title" {
     ]
 }
 
+test "a short shared ending is repeated, with its warning" {
+  var flows = sketch("a>z b>z z", starts: "a b")
+  flows.chart.steps[2].screen.warnings = ["Hot."]
+  pages = convert(flows, Limits { max_steps: 20, max_depth: 2 }, min_shared: 3)
+  expect pages.map(page => page.text) == [
+    "# Flow a\n\n1. A\n\n2. **Warning:** Hot.\\\n   Z *Stop here.*\n",
+    "# Flow b\n\n1. B\n\n2. **Warning:** Hot.\\\n   Z *Stop here.*\n",
+  ]
+}
+
 test "flows that start at the same step each have an article" {
   expect texts("a", starts: "a a")
     == ["# Flow a\n\n1. A *Stop here.*\n", "# Flow a\n\n*Continue with [Flow a](flow-a.md).*\n"]
@@ -34,7 +44,7 @@ test "an unreachable step is left out, and a dead end says that it is one" {
 }
 
 test "branches that meet inside a case meet at a labeled step" {
-  expect texts("a?b,d b?c,c c>d d")[0].contains(`**1b.** <a id="step-1b"></a>C`)
+  expect texts("a?b,d b?c,c c>d d>e e")[0].contains(`**1b.** <a id="step-1b"></a>C`)
 }
 
 type SmallCount = Int where 1 <= it <= 4

@@ -8,10 +8,14 @@ import ./shape { Shape }
 // A step together with the steps that it dominates.
 data Stretch {
   size: Size = 1,             // This leaves out what has been moved to other articles.
-  has_meeting: Bool = false,  // Whether branches meet anywhere after its first step.
+  has_meeting: Bool = false,  // Whether branches meet later in it, other than at a last step.
 
-  // The nearest step that dominates all that it leads to, apart from other articles, as a rank in
-  // the shape's order. If that's its own first step, then nobody has to come back from it.
+  // How many steps are left from its first one, if they're few enough to repeat and have no loop.
+  short_size: Size? = none,
+
+  // The nearest step that dominates all that it leads to, apart from other articles and short
+  // endings, as a rank in the shape's order. If that's its own first step, then nobody has to come
+  // back from it.
   scope: Int = 0,
 }
 
@@ -19,15 +23,17 @@ type Divider {
   chart: read Chart,
   shape: read Shape,
   limits: Limits,
+  min_shared: Count,
   stretches: List<Stretch>,
   heads: Set<Size>,
 }
 
-// The flows' starts come first. `min_shared` is how many steps make a shared stretch long.
+// The flows' starts come first. `min_shared` is how many steps make a shared stretch long. Only a
+// short ending can be reached from more than one head without passing another.
 pub fn choose_heads(chart: Chart, limits: Limits, min_shared: Count) -> Set<Size> {
   shape = Shape(chart)
   stretches = List.filled(chart.steps.size, Stretch {})
-  var divider = Divider { chart, shape, limits, stretches, heads: Set.of(chart.starts) }
+  var divider = Divider { chart, shape, limits, min_shared, stretches, heads: Set.of(chart.starts) }
   dominated = count_dominated(chart, shape)
   inevitable = post_dominators(chart)
   for step in reverse shape.order {
@@ -35,7 +41,7 @@ pub fn choose_heads(chart: Chart, limits: Limits, min_shared: Count) -> Set<Size
     stretch = divider.measure(step)
     divider.stretches[step] = stretch
     parent = shape.parent(step) else {
-      divider.heads.add(step)
+      if not divider.is_short(step) { divider.heads.add(step) }
       continue
     }
 
@@ -82,17 +88,30 @@ fn Divider.kept_children(self, step: Size) -> List<Size> {
 
 fn Divider.stands_alone(self, step: Size) -> Bool { @stretches[step].scope == @shape.rank(step) }
 
+fn Divider.is_short(self, step: Size) -> Bool { @stretches[step].short_size is not none }
+
+// A step that a loop goes back to hasn't been measured yet, so it counts as long.
+fn Divider.short_size(self, step: Size) -> Size? {
+  var size: Size = 1
+  for next in @chart.steps[step].next {
+    if next is some(target) and not @heads.has(target) { size += try @stretches[target].short_size }
+  }
+
+  if size < @min_shared { size } else { none }
+}
+
 fn Divider.measure(self, step: Size) -> Stretch {
-  var stretch = Stretch { scope: @shape.rank(step) }
+  var stretch = Stretch { short_size: @short_size(step), scope: @shape.rank(step) }
   for next in @chart.steps[step].next {
     target = next else continue
-    if not @heads.has(target) {
+    if not @heads.has(target) and not @is_short(target) {
       stretch.scope = min(stretch.scope, @shape.scope_of(step, target))
     }
   }
 
   for child in @shape.children(step) {
-    if @shape.is_meeting(child) or @stretches[child].has_meeting { stretch.has_meeting = true }
+    is_meeting = @shape.is_meeting(child) and not @chart.steps[child].is_ending()
+    if is_meeting or @stretches[child].has_meeting { stretch.has_meeting = true }
     if @heads.has(child) { continue }
     stretch.size += @stretches[child].size
     stretch.scope = min(stretch.scope, @stretches[child].scope)

@@ -38,3 +38,12 @@ test "a long branch is an article only if there's no room for it" {
   expect heads(steps, max_steps: 14) == "a"
   expect heads(steps, max_steps: 13) == "a b"
 }
+
+test "a short ending isn't an article, even if flows share it" {
+  expect heads("a>y b>y y>z z", starts: "a b") == "a b"
+  expect heads("a>w b>w c>x w>x x>y y>z z", starts: "a b c") == "a b c x"
+}
+
+test "a shared ending may finish with a step that others use too" {
+  expect heads("a?b,c b?d,w c?z,w d>z w>x x>y y>z z") == "a w"
+}
