@@ -1,5 +1,4 @@
 // A flowchart, as the reader of a troubleshooter experiences it.
-import graph { Graph }
 
 // All that the reader sees at one step. Only a question has answers.
 pub data Screen { warnings: List<Text> = [], text: Text, answers: List<Text> = [] }
@@ -14,14 +13,7 @@ pub fn Step.is_ending(self) -> Bool { @next.is_empty() }
 // Steps refer to each other by their positions. Each flow has a start, and flows may share steps.
 pub data Chart { steps: List<Step>, starts: List<Size> }
 
-pub fn Chart.graph(self) -> Graph {
-  Graph.of(
-    @steps,
-    (edges, step) => for next in step.next {
-      if next is some(target) { edges.add(target) }
-    },
-  )
-}
+pub fn Chart.successors(self, at: Size) -> List<Size> { @steps[at].next.filter_map(next => next) }
 
 pub spec type Sight = screen(Screen) | dead_end
 

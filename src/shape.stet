@@ -20,7 +20,7 @@ pub fn Shape.new(chart: Chart) -> Shape {
 
   // The search takes the last way first, so that its reverse has answers in their own order.
   edges = Graph.filled_by(root + 1, (edges, at) => {
-    targets = if at == root { chart.starts } else { chart.steps[at].next.filter_map(next => next) }
+    targets = if at == root { chart.starts } else { chart.successors(at) }
     edges.add_all(targets.reversed())
   })
 
