@@ -11,6 +11,10 @@ import ./convert
 import ./export
 import ./findings
 
+// Only articles that have passed their check are saved.
+claim before save(_, pages) { convert.convert returned pages }
+claim never uses files except [io.read, save]
+
 // Turns troubleshooting flows into help articles.
 data Options {
   export_file: cli.File,  // the troubleshooter's export, in JSON
@@ -52,9 +56,6 @@ fn save(folder: Path, pages: [Page]) {
 }
 
 fn run(options: Options) -> u8 {
-  // Only articles that have passed their check are saved.
-  claim before save(_, pages) { convert.convert returned pages }
-
   flows = read_export(options.export_file)
   limits = Limits { max_steps: options.max_steps, max_depth: options.max_depth }
   pages = convert.convert(flows, limits, options.min_shared) catch e {
