@@ -47,6 +47,16 @@ test "branches that meet inside a case meet at a labeled step" {
   expect texts("a?b,d b?c,c c>d d>e e")[0].contains(`**1b.** <a id="step-1b"></a>C`)
 }
 
+test "the largest limits work, even with more paths than can be counted" {
+  steps = List.filled_by(70, at => "s{at}?s{at + 1},s{at + 1}").join(" ") + " s70"
+  most = Int.max_value()
+  expect convert(
+    sketch(steps, starts: "s0"),
+    Limits { max_steps: most, max_depth: most },
+    most,
+  ).size == 1
+}
+
 type SmallCount = Int where 1 <= it <= 4
 
 // `convert` fails unless its articles are right, so these show that it never has to give up.

@@ -10,8 +10,9 @@ data Stretch {
   size: Size = 1,             // This leaves out what has been moved to other articles.
   has_meeting: Bool = false,  // Whether branches meet later in it, other than at a last step.
 
-  // How many steps are left from its first one, if they're few enough to repeat and have no loop.
-  short_size: Size? = none,
+  // How many steps are left from its first one, counted once for each way to them. It's none if
+  // they have a loop, or are too many to repeat.
+  short_size: Int? = none,
 
   // The nearest step that dominates all that it leads to, apart from other articles and short
   // endings, as a rank in the shape's order. If that's its own first step, then nobody has to come
@@ -91,10 +92,12 @@ fn Divider.stands_alone(self, step: Size) -> Bool { @stretches[step].scope == @s
 fn Divider.is_short(self, step: Size) -> Bool { @stretches[step].short_size is not none }
 
 // A step that a loop goes back to hasn't been measured yet, so it counts as long.
-fn Divider.short_size(self, step: Size) -> Size? {
-  var size: Size = 1
+fn Divider.short_size(self, step: Size) -> Int? {
+  var size = 1
   for next in @chart.steps[step].next {
-    if next is some(target) and not @heads.has(target) { size += try @stretches[target].short_size }
+    if next is some(target) and not @heads.has(target) {
+      size = try size.checked_add(try @stretches[target].short_size)
+    }
   }
 
   if size < @min_shared { size } else { none }
