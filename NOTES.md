@@ -18,3 +18,27 @@
 4. No article is longer, or nests deeper, than the limits.
 5. Every step that's left out, and every place where a reader is left stuck, is reported.
 6. I get all of the articles or none, and no file of mine is overwritten.
+
+## Other rules
+- An export is refused if it has an unknown field, no flows, two steps with one id, a question with two
+  answers alike, a flow whose start is missing, a blank text or a control character other than a tab
+  or a line break.
+- A text keeps its line breaks, and loses the space around each line.
+- A dead end is an instruction or an answer with no next step or a missing one, a question with no
+  answers, or a loop with no way out. A loop is written as it is, and the others end in "This guide
+  goes no further." An unreachable step is left out, and its own dead ends aren't reported.
+- A step follows the one above it. Anywhere else, the article says where to go, or says "Stop here."
+- Indented steps are labeled 3a, 3b and so on. A case's only step shares its line if it's a plain one.
+- A branch is indented if it has at most five steps and fits the limits. A question's only branch of
+  more than one step is its main line, and isn't indented unless other branches meet after it.
+- Steps that flows share become an article. So does a stretch of `--min-shared` steps or more that
+  branches of one flow share, if nobody comes back from it, and either it's an ending that some readers
+  never get to or the branches before it fill an article. Otherwise the numbering goes on there.
+- A shorter ending without a loop is repeated in each article that needs it. An answer that leads
+  straight to an `ending` step repeats it, unless that step starts an article.
+- If a question's branches don't fit in one article, the longest stays, and each other one that has over
+  five steps and that nobody comes back from becomes an article.
+- What's still too long is cut between numbered steps into "Title", "Title (part 2)" and so on.
+- An article that isn't a flow's takes its first step's `title`, or else that step's first sentence.
+- A file is named after its title, with -2, -3 and so on if that's taken. Flows get their names first.
+- If two flows start at the same step, the second's article is just a link to the first's.
