@@ -47,10 +47,6 @@ fn is_equivalent(written: Chart, original: Chart) -> Bool {
   origins = guess_origins(written, original) else return false
   if not is_copy(written, original, origins) { return false }
   for flow, start in original.starts {
-    invariant every earlier in 0..flow {
-      is_same_place(written.starts[earlier], original.starts[earlier], origins)
-    }
-
     if not is_same_place(written.starts[flow], start, origins) { return false }
   }
 
