@@ -61,3 +61,61 @@ test "whatever fails, there are all of the articles or none" with scenarios {
 test "two runs at once don't mix their articles" with scenarios {
   with_tool(() => check_concurrent("lamp.json out", "lamp.json out --max-steps 1"))
 }
+
+// Two flows share an ending, whose first step has a warning and no title.
+const phone = """
+  \{"flows": [
+    \{"title": "Phone is slow", "start": "slow"}, \{"title": "Phone freezes", "start": "freeze"}
+  ], "steps": [
+    \{"id": "slow", "kind": "question", "text": "Did a restart help?",
+     "answers": [\{"label": "Yes", "next": "ok"}, \{"label": "No", "next": "erase"}]},
+    \{"id": "freeze", "kind": "instruction", "text": "Hold the power button for ten seconds.",
+     "next": "erase"},
+    \{"id": "erase", "kind": "instruction", "text": "Tap Settings > Reset > Erase everything.",
+     "warnings": ["This deletes your photos. Back them up first."], "next": "wait"},
+    \{"id": "wait", "kind": "instruction", "text": "Wait for the phone to restart.", "next": "sign"},
+    \{"id": "sign", "kind": "instruction", "text": "Sign in.", "next": "ok"},
+    \{"id": "ok", "kind": "ending", "text": "The phone works again."}
+  ]}
+  """
+
+test "nobody is told to erase their phone before they've been warned" with scenarios {
+  with_tool(() => {
+    write_file("phone.json", phone)
+    expect run_command("phone.json out") == CommandResult {
+      stdout: "wrote phone-is-slow.md\nwrote phone-freezes.md\nwrote next-steps.md\n",
+    }
+
+    expect read_file("out/phone-is-slow.md") == """
+      # Phone is slow
+
+      1. Did a restart help?
+
+         - **Yes:** The phone works again. *Stop here.*
+
+         - **No:** *Continue with [Next steps](next-steps.md).*
+
+      """
+
+    expect read_file("out/phone-freezes.md") == """
+      # Phone freezes
+
+      1. Hold the power button for ten seconds. *Continue with [Next steps](next-steps.md).*
+
+      """
+
+    expect read_file("out/next-steps.md") == """
+      # Next steps
+
+      1. **Warning:** This deletes your photos. Back them up first.\\
+         Tap Settings > Reset > Erase everything.
+
+      2. Wait for the phone to restart.
+
+      3. Sign in.
+
+      4. The phone works again. *Stop here.*
+
+      """
+  })
+}
