@@ -1,3 +1,5 @@
+import ./chart { Screen }
+import ./paragraphs { Document }
 import ./samples { DrawnStep, from_drawn, sketch }
 
 fn texts(steps: Str, starts: Str = "a", max_steps: Int = 20) -> List<Text> {
@@ -66,6 +68,40 @@ test "any chart converts" (drawn: List<DrawnStep>, max_depth: SmallCount, min_sh
     Limits { max_steps: each(1, 3, 8, 1000), max_depth },
     min_shared,
   ) succeeds
+}
+
+// A page's file name, and all of its text but the steps themselves, which `convert` has checked.
+fn without_steps(page: Page) -> (Text, Document) {
+  var document = paragraphs.parse(page.text)
+  for edit paragraph in document.paragraphs {
+    paragraph.warnings = []
+    paragraph.text = ""
+    paragraph.answer = none
+  }
+
+  (page.file, document)
+}
+
+// If any of a step's words got into a heading, a link or a file name, that would change with them.
+test "a step that has warnings lends its words to nothing else" (
+  drawn: List<DrawnStep>,
+  max_depth: SmallCount,
+  min_shared: SmallCount,
+) {
+  flows = from_drawn(drawn)
+  var reworded = copy flows
+  for edit step in reworded.chart.steps {
+    if step.screen.warnings.is_empty() { continue }
+    step.screen = Screen {
+      warnings: step.screen.warnings.map(_ => "Back up first."),
+      text: "Erase everything.",
+      answers: List.filled_by(step.screen.answers.size, way => "Wipe disk {way}"),
+    }
+  }
+
+  limits = Limits { max_steps: each(1, 3, 8, 1000), max_depth }
+  expect convert(reworded, limits, min_shared).map(without_steps)
+    == convert(flows, limits, min_shared).map(without_steps)
 }
 
 test "every chart of three steps converts" {
