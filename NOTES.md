@@ -14,7 +14,9 @@
 1. Whatever I answer, the articles lead me through the same instructions, in the same order, as the
    troubleshooter did.
 2. Every step reference and article link takes me to the step or the article that it names.
-3. I never get to a step without reading its warnings first, however I got there.
+3. I never get to a step without reading its warnings first, however I got there. Words taken from a
+   step that has warnings never show ahead of them or away from them, whether in a heading, a link or
+   a file name.
 4. No article is longer, or nests deeper, than the limits.
 5. Every step that's left out, and every place where a reader is left stuck, is reported.
 6. I get all of the articles or none, and no file of mine is overwritten.
@@ -39,6 +41,9 @@
 - If a question's branches don't fit in one article, the longest stays, and each other one that has over
   five steps and that nobody comes back from becomes an article.
 - What's still too long is cut between numbered steps into "Title", "Title (part 2)" and so on.
-- An article that isn't a flow's takes its first step's `title`, or else that step's first sentence.
+- An article that isn't a flow's takes its first step's `title`, or else that step's first sentence. If
+  an untitled first step has warnings, the article is "Next steps", the second such is "Next steps 2",
+  and so on in the order of the "wrote" lines. Later parts aren't counted, and nor is an article that's
+  called "Next steps" for any other reason, so two articles may have that title.
 - A file is named after its title, with -2, -3 and so on if that's taken. Flows get their names first.
 - If two flows start at the same step, the second's article is just a link to the first's.

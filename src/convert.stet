@@ -33,10 +33,16 @@ fn lay_out(export: Export, limits: Limits, min_shared: Count) -> List<Page> {
     if not flow_at.has(start) { flow_at[start] = flow }
   }
 
+  var next_steps_count = 0
   for entries in outline.outline(chart, heads, limits) {
     head = entries[0].step
     flow = flow_at.get(head)
-    title = if flow is some(at) { export.flow_titles[at] } else { title_of(export, origins[head]) }
+    title = if flow is some(at) {
+      export.flow_titles[at]
+    } else {
+      title_of(export, origins[head], edit next_steps_count)
+    }
+
     for index, part in parts.split(chart, entries, limits.max_steps) {
       part_title = if index == 0 { title } else { "{title} (part {index + 1})" }
       article = Article { title: part_title, start: part[0].step, entries: part }
@@ -47,6 +53,12 @@ fn lay_out(export: Export, limits: Limits, min_shared: Count) -> List<Page> {
   markdown.write(chart, articles)
 }
 
-fn title_of(export: Export, step: Size) -> Text {
-  export.sources[step].title else naming.title_from(export.chart.steps[step].screen.text)
+// A title is read without the step's warnings, so it takes no words from a step that has any.
+// `next_steps_count` is how many articles have been called "Next steps" for that reason.
+fn title_of(export: Export, step: Size, edit next_steps_count: Int) -> Text {
+  if export.sources[step].title is some(given) { return given }
+  screen = export.chart.steps[step].screen
+  if screen.warnings.is_empty() { return naming.title_from(screen.text) }
+  next_steps_count += 1
+  if next_steps_count == 1 { "Next steps" } else { "Next steps {next_steps_count}" }
 }
