@@ -36,6 +36,15 @@ test "a short shared ending is repeated, with its warning" {
   ]
 }
 
+test "a flow that's called Next steps keeps its title and its file, and isn't counted" {
+  var flows = sketch("a>x b>x x>y y>z z", starts: "a b")
+  flows.flow_titles[0] = "Next steps"
+  for edit step in flows.chart.steps[..3] { step.screen.warnings = ["Hot."] }
+  pages = convert(flows, Limits { max_steps: 20, max_depth: 2 }, min_shared: 3)
+  expect pages.map(page => "{page.file}: {page.text.cut('\n').0}")
+    == ["next-steps.md: # Next steps", "flow-b.md: # Flow b", "next-steps-2.md: # Next steps"]
+}
+
 test "flows that start at the same step each have an article" {
   expect texts("a", starts: "a a")
     == ["# Flow a\n\n1. A *Stop here.*\n", "# Flow a\n\n*Continue with [Flow a](flow-a.md).*\n"]

@@ -119,3 +119,108 @@ test "nobody is told to erase their phone before they've been warned" with scena
       """
   })
 }
+
+// Converts an export that has no findings, and returns the names of the files, without ".md".
+fn saved_names(export_text: Str, options: Str = "") -> List<Text> {
+  write_file("export.json", export_text)
+  ran = run_command("export.json out {options}")
+  expect ran.exit_code == 0
+  ran.stdout.lines().map(line => "{line.trim_prefix("wrote ").trim_suffix(".md")}")
+}
+
+test "a step's own title is used, even if it has warnings" with scenarios {
+  with_tool(() => {
+    titled = phone.replace(`"id": "erase"`, `"id": "erase", "title": "Factory reset"`)
+    expect saved_names(titled) == ["phone-is-slow", "phone-freezes", "factory-reset"]
+  })
+}
+
+test "a first step without warnings names its article, whatever comes next" with scenarios {
+  with_tool(() => {
+    warnings = `["This deletes your photos. Back them up first."]`
+    warned_later = phone
+      .replace("Tap Settings > Reset > Erase everything.", "Open Settings. It's the gray icon.")
+      .replace(warnings, "[]")
+      .replace(
+        `"Wait for the phone to restart."`,
+        `"Tap Reset > Erase everything.", "warnings": ` + warnings,
+      )
+
+    expect saved_names(warned_later) == ["phone-is-slow", "phone-freezes", "open-settings"]
+  })
+}
+
+test "a question that has warnings doesn't name its article" with scenarios {
+  with_tool(() => {
+    asking = phone.replace(`"next": "erase"`, `"next": "hot"`).cut_text(`{"id": "erase"`).0 + """
+      \{"id": "hot", "kind": "question", "text": "Touch the battery: is it hot?",
+       "warnings": ["Don't touch a swollen battery."],
+       "answers": [\{"label": "No", "next": "wait"}, \{"label": "Yes", "next": "shop"}]},
+      \{"id": "wait", "kind": "instruction", "text": "Restart the phone.", "next": "sign"},
+      \{"id": "sign", "kind": "instruction", "text": "Sign in.", "next": "ok"},
+      \{"id": "ok", "kind": "ending", "text": "The phone works again."},
+      \{"id": "shop", "kind": "ending", "text": "Take the phone to a repair shop."}]}
+      """
+
+    expect saved_names(asking) == ["phone-is-slow", "phone-freezes", "next-steps"]
+  })
+}
+
+// Two more flows share another ending like the first.
+const phone_and_cover = phone.replace(
+  `], "steps": [`,
+  """
+    , \{"title": "No sound", "start": "mute"}, \{"title": "No charge", "start": "cable"}
+    ], "steps": [
+      \{"id": "mute", "kind": "instruction", "text": "Turn the volume up.", "next": "pry"},
+      \{"id": "cable", "kind": "instruction", "text": "Try another cable.", "next": "pry"},
+      \{"id": "pry", "kind": "instruction", "text": "Pry the back cover off.",
+       "warnings": ["Switch the phone off first."], "next": "dust"},
+      \{"id": "dust", "kind": "instruction", "text": "Blow the dust out.", "next": "shut"},
+      \{"id": "shut", "kind": "instruction", "text": "Press the cover on.", "next": "clean"},
+      \{"id": "clean", "kind": "ending", "text": "The phone is clean."},
+    """,
+)
+
+test "the second article of next steps is numbered" with scenarios {
+  with_tool(() => {
+    expect saved_names(phone_and_cover)
+      == ["phone-is-slow", "phone-freezes", "no-sound", "no-charge", "next-steps", "next-steps-2"]
+  })
+}
+
+test "later parts don't count as articles of next steps" with scenarios {
+  with_tool(() => {
+    names = saved_names(phone_and_cover, "--max-steps 2")
+    expect names[..4] == ["phone-is-slow", "phone-freezes", "no-sound", "no-charge"]
+    expect names[4..] == ["next-steps", "next-steps-part-2", "next-steps-2", "next-steps-2-part-2"]
+    expect read_file("out/next-steps-2-part-2.md")?.cut('\n').0 == "# Next steps 2 (part 2)"
+  })
+}
+
+test "a moved branch isn't named after a step that has warnings" with scenarios {
+  with_tool(() => {
+    disk = """
+      \{"flows": [\{"title": "Disk errors", "start": "q"}], "steps": [
+        \{"id": "q", "kind": "question", "text": "Does the disk open?",
+         "answers": [\{"label": "Yes", "next": "a0"}, \{"label": "No", "next": "b0"}]},
+        \{"id": "a0", "kind": "instruction", "text": "Open Disk Utility.", "next": "a1"},
+        \{"id": "a1", "kind": "instruction", "text": "Select the disk.", "next": "a2"},
+        \{"id": "a2", "kind": "instruction", "text": "Choose First Aid.", "next": "a3"},
+        \{"id": "a3", "kind": "instruction", "text": "Wait for it to finish.", "next": "a4"},
+        \{"id": "a4", "kind": "instruction", "text": "Close Disk Utility.", "next": "a5"},
+        \{"id": "a5", "kind": "instruction", "text": "Restart.", "next": "a6"},
+        \{"id": "a6", "kind": "ending", "text": "The disk is repaired."},
+        \{"id": "b0", "kind": "instruction", "text": "Format the disk.", "next": "b1",
+         "warnings": ["Formatting deletes every file on the disk."]},
+        \{"id": "b1", "kind": "instruction", "text": "Name it.", "next": "b2"},
+        \{"id": "b2", "kind": "instruction", "text": "Open the backup.", "next": "b3"},
+        \{"id": "b3", "kind": "instruction", "text": "Copy your files back.", "next": "b4"},
+        \{"id": "b4", "kind": "instruction", "text": "Restart.", "next": "b5"},
+        \{"id": "b5", "kind": "ending", "text": "The disk is as new."}
+      ]}
+      """
+
+    expect saved_names(disk, "--max-steps 10") == ["disk-errors", "next-steps"]
+  })
+}
