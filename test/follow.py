@@ -60,6 +60,19 @@ def click(articles, name, direction):
     return name, articles[name].anchors[anchor] if anchor else 0
 
 
+def check_next_steps(titles_and_first_steps):
+    """Takes the articles that aren't a flow's, in the order written. No step here has a title."""
+    count = 0
+    for title, step in titles_and_first_steps:
+        if re.search(r" \(part \d+\)$", title):
+            continue
+        if step.get("warnings"):
+            count += 1
+            assert title == ("Next steps" if count == 1 else f"Next steps {count}"), title
+        else:
+            assert not title.startswith("Next steps"), title
+
+
 def check(export, max_steps=20, max_depth=2, min_shared=4):
     with open("export.json", "w") as file:
         json.dump(export, file)
@@ -105,6 +118,10 @@ def check(export, max_steps=20, max_depth=2, min_shared=4):
 
     left_out = set(steps) - {step_id for step_id, _ in seen}
     assert set(re.findall('^unreachable: .* "(.*)"$', run.stdout, re.MULTILINE)) == left_out
+
+    first_steps = {name: steps[step_id] for step_id, (name, at) in seen if at == 0}
+    written = re.findall("^wrote (.*)$", run.stdout, re.MULTILINE)
+    check_next_steps((articles[name].title, first_steps[name]) for name in written[len(export["flows"]) :])
 
 
 def make_export(ways, starts=(0,), words=lambda: ""):
