@@ -15,7 +15,7 @@ pub fn convert(export: Export, limits: Limits, min_shared: Count) -> List<Page> 
   claim if succeeds {
     reader.read_back(result) returns reading
       and verify.leads_the_same_way(reading.chart, export.chart)
-      and verify.is_within(reading, limits)
+      and verify.are_within(reading.documents, limits)
   }
 
   pages = lay_out(export, limits, min_shared)

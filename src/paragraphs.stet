@@ -23,6 +23,13 @@ pub data Link { caption: Text, file: Text, anchor: Text? }
 // An article has paragraphs, or else only redirects to another.
 pub data Document { title: Text, paragraphs: List<Paragraph> = [], redirect: Link? = none }
 
+pub fn Document.step_count(self) -> Size {
+  @paragraphs.count(paragraph => not paragraph.text.is_empty())
+}
+
+// How many levels of cases it has.
+pub fn Document.depth(self) -> Size { @paragraphs.map(paragraph => paragraph.depth).max() else 0 }
+
 pub fn parse(page: Str) -> Document {
   var input = scan.new(page)
   expect_text(edit input, "# ")

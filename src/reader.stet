@@ -3,11 +3,8 @@ import ./article { Page }
 import ./chart { Chart, Screen, Step }
 import ./paragraphs { Document, Link, Paragraph }
 
-// `depth` is how many levels of cases the article has.
-pub data Extent { step_count: Size, depth: Size }
-
-// The chart has a start for each page, and `extents` has an item for each.
-pub data Reading { chart: Chart, extents: List<Extent> }
+// The chart has a start for each page, and `documents` has an item for each.
+pub data Reading { chart: Chart, documents: List<Document> }
 
 pub data Unreadable { file: Text, reason: Text }
 
@@ -15,34 +12,46 @@ type Library { sheets: Map<Text, Sheet> }
 
 // A parsed page. `steps` has, for each paragraph, the position of its step in the whole chart.
 // `anchors` has the paragraph that each anchor is in.
-data Sheet { file: Text, document: Document, steps: List<Size?>, anchors: Map<Text, Size> }
+data Sheet { file: Text, document: read Document, steps: List<Size?>, anchors: Map<Text, Size> }
 
 // Fails if a link has no target, or if anything leaves the reader to guess what to do next.
 pub fn read_back(pages: [Page]) -> Reading {
-  var library = Library { sheets: Map() }, step_count: Size = 0
+  claim if succeeds { are_parsed_from(result.documents, pages) }
+
+  var documents = List<Document>()
   for page in pages {
-    sheet = parse_sheet(page, edit step_count)
+    documents.push(paragraphs.parse(page.text) catch e {
+      fail Unreadable { file: page.file, reason: "{e}" }
+    })
+  }
+
+  Reading { chart: chart_of(pages, documents), documents }
+}
+
+pub spec fn are_parsed_from(documents: [Document], pages: [Page]) -> Bool {
+  documents.size == pages.size and every at, page in pages {
+    paragraphs.parse(page.text) returns document and document == documents[at]
+  }
+}
+
+fn chart_of(pages: [Page], documents: [Document]) -> Chart {
+  var library = Library { sheets: Map() }, step_count: Size = 0
+  for at, page in pages {
+    sheet = index_sheet(page.file, documents[at], edit step_count)
     if library.sheets.has(page.file) { fail sheet.fault("two articles have this name") }
     library.sheets[page.file] = sheet
   }
 
-  var steps = List<Step>(), starts = List<Size>(), extents = List<Extent>()
+  var steps = List<Step>(), starts = List<Size>()
   for _, sheet in library.sheets {
-    own_steps = library.steps_of(sheet)
-    depth = sheet.document.paragraphs.map(paragraph => paragraph.depth).max() else 0
-    extents.push(Extent { step_count: own_steps.size, depth })
+    steps.append(library.steps_of(sheet))
     starts.push(library.start_of(sheet))
-    steps.append(own_steps)
   }
 
-  Reading { chart: Chart { steps, starts }, extents }
+  Chart { steps, starts }
 }
 
-fn parse_sheet(page: Page, edit step_count: Size) -> Sheet {
-  document = paragraphs.parse(page.text) catch e {
-    fail Unreadable { file: page.file, reason: "{e}" }
-  }
-
+fn index_sheet(file: Str, document: Document, edit step_count: Size) -> Sheet {
   var steps = List<Size?>(), anchors = Map<Text, Size>(), labels = Set<Text>()
   for at, paragraph in document.paragraphs {
     if paragraph.text.is_empty() {
@@ -55,14 +64,14 @@ fn parse_sheet(page: Page, edit step_count: Size) -> Sheet {
     is_ambiguous = (not paragraph.label.is_empty() and labels.has(paragraph.label))
       or (paragraph.anchor is some(anchor) and anchors.has(anchor))
     if is_ambiguous {
-      fail Unreadable { file: page.file, reason: "two steps have the same name" }
+      fail Unreadable { file, reason: "two steps have the same name" }
     }
 
     labels.add(paragraph.label)
     if paragraph.anchor is some(anchor) { anchors[anchor] = at }
   }
 
-  Sheet { file: page.file, document, steps, anchors }
+  Sheet { file, document, steps, anchors }
 }
 
 fn Sheet.fault(self, reason: Str) -> Unreadable { Unreadable { file: @file, reason } }

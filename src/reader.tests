@@ -32,7 +32,7 @@ fn edited(from: Str, to: Str) -> List<Page> {
 test "the articles read as a chart" {
   reading = read_back(edited("A", "A"))
   expect reading.chart == sketch("a>b b?c,d,,e c d>b e>b", starts: "a e a").chart
-  expect reading.extents.map(extent => (extent.step_count, extent.depth))
+  expect reading.documents.map(document => (document.step_count(), document.depth()))
     == [(4, 1), (1, 0), (0, 0)]
 }
 

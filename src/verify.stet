@@ -1,7 +1,8 @@
 // Decides whether finished articles may be saved. The code that lays them out has no say in it.
 import ./article { Limits, Page }
 import ./chart { Chart, Step, walk }
-import ./reader { Reading }
+import ./paragraphs { Document }
+import ./reader
 
 // The articles are wrong, which is a bug in this program.
 pub data Mismatch { reason: Text }
@@ -10,14 +11,20 @@ pub data Mismatch { reason: Text }
 pub fn verify(original: Chart, limits: Limits, pages: [Page]) {
   claim if succeeds {
     reader.read_back(pages) returns reading
+      and reader.are_parsed_from(reading.documents, pages)
       and leads_the_same_way(reading.chart, original)
-      and is_within(reading, limits)
+      and are_within(reading.documents, limits)
   }
 
   reading = reader.read_back(pages) catch e { fail Mismatch { reason: "{e.file}: {e.reason}" } }
-  for extent in reading.extents {
-    if extent.step_count > limits.max_steps { fail Mismatch { reason: "an article is too long" } }
-    if extent.depth > limits.max_depth { fail Mismatch { reason: "an article nests too deeply" } }
+  for document in reading.documents {
+    if document.step_count() > limits.max_steps {
+      fail Mismatch { reason: "an article is too long" }
+    }
+
+    if document.depth() > limits.max_depth {
+      fail Mismatch { reason: "an article nests too deeply" }
+    }
   }
 
   if not is_equivalent(reading.chart, original) {
@@ -25,9 +32,10 @@ pub fn verify(original: Chart, limits: Limits, pages: [Page]) {
   }
 }
 
-pub spec fn is_within(reading: Reading, limits: Limits) -> Bool {
-  every extent in reading.extents {
-    extent.step_count <= limits.max_steps and extent.depth <= limits.max_depth
+pub spec fn are_within(documents: [Document], limits: Limits) -> Bool {
+  every document in documents {
+    document.paragraphs.count(paragraph => not paragraph.text.is_empty()) <= limits.max_steps
+      and every paragraph in document.paragraphs { paragraph.depth <= limits.max_depth }
   }
 }
 
