@@ -6,20 +6,15 @@ import ./markdown
 import ./naming
 import ./outline
 import ./parts
-import ./reader
 import ./repeats { Separated }
 import ./verify
 
 // The flows' own articles come first, in order.
 pub fn convert(export: Export, limits: Limits, min_shared: Count) -> List<Page> {
-  claim if succeeds {
-    reader.read_back(result) returns reading
-      and verify.leads_the_same_way(reading.chart, export.chart)
-      and verify.are_within(reading.documents, limits)
-  }
+  claim if succeeds { verify.are_faithful(result, export, limits) }
 
   pages = lay_out(export, limits, min_shared)
-  verify.verify(export.chart, limits, pages)
+  verify.verify(export, limits, pages)
   pages
 }
 

@@ -1,20 +1,25 @@
 // Decides whether finished articles may be saved. The code that lays them out has no say in it.
 import ./article { Limits, Page }
 import ./chart { Chart, Step, walk }
+import ./export { Export }
 import ./paragraphs { Document }
 import ./reader
 
 // The articles are wrong, which is a bug in this program.
 pub data Mismatch { reason: Text }
 
-// The first pages have to be those of the original's flows, in order.
-pub fn verify(original: Chart, limits: Limits, pages: [Page]) {
-  claim if succeeds {
-    reader.read_back(pages) returns reading
-      and reader.are_parsed_from(reading.documents, pages)
-      and leads_the_same_way(reading.chart, original)
-      and are_within(reading.documents, limits)
-  }
+// All that has to be true of the articles that are saved for an export.
+pub spec fn are_faithful(pages: [Page], export: Export, limits: Limits) -> Bool {
+  reader.read_back(pages) returns reading
+    and reader.are_parsed_from(reading.documents, pages)
+    and leads_the_same_way(reading.chart, export.chart)
+    and are_within(reading.documents, limits)
+    and have_flow_titles(reading.documents, export)
+}
+
+// The first pages have to be those of the export's flows, in order.
+pub fn verify(export: Export, limits: Limits, pages: [Page]) {
+  claim if succeeds { are_faithful(pages, export, limits) }
 
   reading = reader.read_back(pages) catch e { fail Mismatch { reason: "{e.file}: {e.reason}" } }
   for document in reading.documents {
@@ -27,9 +32,20 @@ pub fn verify(original: Chart, limits: Limits, pages: [Page]) {
     }
   }
 
-  if not is_equivalent(reading.chart, original) {
+  if not is_equivalent(reading.chart, export.chart) {
     fail Mismatch { reason: "the articles don't lead through the same steps as the flows" }
   }
+
+  for flow, title in export.flow_titles {
+    if reading.documents.get(flow)?.title != title {
+      fail Mismatch { reason: "a flow's article doesn't have its title" }
+    }
+  }
+}
+
+// A reader picks an article by its title, so that has to be the title of the flow that it follows.
+pub spec fn have_flow_titles(documents: [Document], export: Export) -> Bool {
+  every flow, title in export.flow_titles { documents.get(flow)?.title == title }
 }
 
 pub spec fn are_within(documents: [Document], limits: Limits) -> Bool {

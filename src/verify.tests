@@ -21,8 +21,8 @@ const page = """
   """
 
 fn verdict(text: Str, max_steps: Int = 5, max_depth: Int = 2) -> Text {
-  var original = sketch("a>b b?c,d c d?c,a").chart
-  original.steps[0].screen.warnings = ["Hot."]
+  var original = sketch("a>b b?c,d c d?c,a")
+  original.chart.steps[0].screen.warnings = ["Hot."]
   verify(original, Limits { max_steps, max_depth }, [Page { file: "a.md", text }]) catch e {
     return e.reason
   }
@@ -57,4 +57,20 @@ test "any change to what the reader sees is caught" {
 
 test "a broken link is caught" {
   expect verdict(page.replace("(#step-1)", "(#top)")) == "a.md: there's no anchor top"
+}
+
+// A page with one step, which is an ending.
+fn ending(file: Str, title: Str, step: Str) -> Page {
+  Page { file, text: "# {title}\n\n1. {step} *Stop here.*\n" }
+}
+
+test "articles can't have each other's flow titles" {
+  flows = sketch("a b", starts: "a b")
+  limits = Limits { max_steps: 1, max_depth: 1 }
+  right = [ending("flow-a.md", "Flow a", "A"), ending("flow-b.md", "Flow b", "B")]
+  swapped = [ending("flow-b.md", "Flow b", "A"), ending("flow-a.md", "Flow a", "B")]
+  expect verify(flows, limits, right) succeeds
+  expect verify(flows, limits, swapped) fails Mismatch {
+    reason: "a flow's article doesn't have its title",
+  }
 }
