@@ -50,6 +50,13 @@ test "flows that start at the same step each have an article" {
     == ["# Flow a\n\n1. A *Stop here.*\n", "# Flow a\n\n*Continue with [Flow a](flow-a.md).*\n"]
 }
 
+test "a link can lead to a file whose name isn't ASCII" {
+  var flows = sketch("a", starts: "a a")
+  flows.flow_titles[0] = "Écran (noir)"
+  expect convert(flows, Limits { max_steps: 1, max_depth: 1 }, min_shared: 1)[1].text
+    == "# Flow a\n\n*Continue with [Écran (noir)](écran-noir.md).*\n"
+}
+
 test "an unreachable step is left out, and a dead end says that it is one" {
   expect texts("a>gone b>a") == ["# Flow a\n\n1. A *This guide goes no further.*\n"]
 }

@@ -4,7 +4,7 @@
 import scan { Scanner }
 
 // A step, a case, or a case with a step on its line. `text` is empty if there's no step, and
-// `label` is empty in a case.
+// `label` is empty in a case. No two steps of an article have the same label or anchor.
 pub data Paragraph {
   depth: Size,
   answer: Text? = none,
@@ -41,9 +41,9 @@ pub fn parse(page: Str) -> Document {
     return Document { title, redirect }
   }
 
-  var paragraphs = List<Paragraph>(), number = 0
+  var paragraphs = List<Paragraph>(), latest = Label { number: 0 }
   while input.eat("\n\n") {
-    paragraph = parse_paragraph(edit input, edit number)
+    paragraph = parse_paragraph(edit input, edit latest)
 
     // A case opens one more level, and a step can only be on a level that's open.
     open_depth = paragraphs.last()?.depth else 0
@@ -59,11 +59,21 @@ pub fn parse(page: Str) -> Document {
   Document { title, paragraphs }
 }
 
-// `number` is that of the latest step at the top level.
-fn parse_paragraph(edit input: Scanner, edit number: Int) -> Paragraph {
+// Labels have to run 1, 2, 2a, 2b and so on, which leaves no room in one for a step's words.
+data Label { number: Int, letters: Text = "" }
+
+// After z comes aa.
+fn letters_after(letters: Str) -> Text {
+  last = letters.bytes.last() else return "a"
+  front = letters[..letters.size - 1]
+  if last == 'z' { letters_after(front) + "a" } else { "{front}{Char(last + 1)}" }
+}
+
+fn parse_paragraph(edit input: Scanner, edit latest: Label) -> Paragraph {
   indent = input.eat_while(" ").size
+  if indent == 0 { latest = Label { number: latest.number + 1 } }
+  number = latest.number
   if indent == 0 {
-    number += 1
     expect_text(edit input, "{number}. ")
     return parse_step(edit input, Paragraph { depth: 0, label: "{number}" }, "{number}. ".size)
   }
@@ -86,17 +96,18 @@ fn parse_paragraph(edit input: Scanner, edit number: Int) -> Paragraph {
   }
 
   if extra_indent == 0 { fail input.error("this step isn't inside a case") }
-  expect_text(edit input, "**")
-  label = input.eat_until('.')
-  expect_text(edit input, ".** ")
+  latest.letters = letters_after(latest.letters)
+  label = "{number}{latest.letters}"
+  expect_text(edit input, "**{label}.** ")
   parse_step(edit input, Paragraph { depth: extra_indent / 2, label }, indent)
 }
 
 // Reads what follows a step's label. Any further lines of it start at the column `margin`.
 fn parse_step(edit input: Scanner, take paragraph: Paragraph, margin: Size) -> Paragraph {
-  if input.eat("<a id=\"") {
-    paragraph.anchor = input.eat_until('"')
-    expect_text(edit input, "\"></a>")
+  if not paragraph.label.is_empty() and input.eat("<a id=\"") {
+    anchor = "step-{paragraph.label}"
+    expect_text(edit input, "{anchor}\"></a>")
+    paragraph.anchor = anchor
   }
 
   while input.eat("**Warning:** ") {
@@ -120,13 +131,22 @@ fn parse_link(edit input: Scanner) -> Link {
   if not input.eat("Go back to [") { expect_text(edit input, "Continue with [") }
   caption = parse_text(edit input)
   expect_text(edit input, "](")
-  (file, anchor) = input.eat_until(')').cut('#')
+  destination = input.eat_until(')')
+  if destination.is_empty() or destination.bytes.any(byte => url_markup.has(byte)) {
+    fail input.error("this might not lead to a file in the same folder")
+  }
+
+  (file, anchor) = destination.cut('#')
   link = Link { caption, file, anchor }
   expect_text(edit input, ").*")
   link
 }
 
 const inline_markup = ascii_set("\n\\`*_[]<#|~$")
+
+const url_markup =
+  ascii_set_where(c => c is not 'a'..='z' | 'A'..='Z' | '0'..='9' | '-' | '.' | '#')
+
 const punctuation = ascii_set_where(c => c is '!'..='/' | ':'..='@' | '['..='`' | '{'..='~')
 const digits = ascii_set("0123456789")
 

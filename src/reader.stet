@@ -52,7 +52,7 @@ fn chart_of(pages: [Page], documents: [Document]) -> Chart {
 }
 
 fn index_sheet(file: Str, document: Document, edit step_count: Size) -> Sheet {
-  var steps = List<Size?>(), anchors = Map<Text, Size>(), labels = Set<Text>()
+  var steps = List<Size?>(), anchors = Map<Text, Size>()
   for at, paragraph in document.paragraphs {
     if paragraph.text.is_empty() {
       steps.push(none)
@@ -61,13 +61,6 @@ fn index_sheet(file: Str, document: Document, edit step_count: Size) -> Sheet {
 
     steps.push(step_count)
     step_count += 1
-    is_ambiguous = (not paragraph.label.is_empty() and labels.has(paragraph.label))
-      or (paragraph.anchor is some(anchor) and anchors.has(anchor))
-    if is_ambiguous {
-      fail Unreadable { file, reason: "two steps have the same name" }
-    }
-
-    labels.add(paragraph.label)
     if paragraph.anchor is some(anchor) { anchors[anchor] = at }
   }
 

@@ -36,16 +36,14 @@ test "the articles read as a chart" {
     == [(4, 1), (1, 0), (0, 0)]
 }
 
-table Slip     | from: Str       | to: Str                   | reason: Str {
-  no_article   | "(two.md)"      | "(2.md)"                  | "there's no article 2.md"
-  no_anchor    | `id="step-2"`   | `id="x"`                  | "there's no anchor step-2"
-  wrong_number | "[step 2]"      | "[step 1]"                | "the link to step 2 says step 1"
-  wrong_title  | "[Two]"         | "[One]"                   | "the link to Two says One"
-  same_label   | "**2a.**"       | "**2.**"                  | "two steps have the same name"
-  same_anchor  | "1. A"          | `1. <a id="step-2"></a>A` | "two steps have the same name"
-  open_end     | " *Stop here.*" | ""                        | "a list ends without saying what to do next"
-  bare_stop    | "C *Stop"       | "*Stop"                   | "a case stops without a step"
-  stray_cases  | "</a>B"         | "</a>B *Stop here.*"      | "there are cases without a question"
+table Slip     | from: Str             | to: Str              | reason: Str {
+  no_article   | "(two.md)"            | "(2.md)"             | "there's no article 2.md"
+  no_anchor    | `<a id="step-2"></a>` | ""                   | "there's no anchor step-2"
+  wrong_number | "[step 2]"            | "[step 1]"           | "the link to step 2 says step 1"
+  wrong_title  | "[Two]"               | "[One]"              | "the link to Two says One"
+  open_end     | " *Stop here.*"       | ""                   | "a list ends without saying what to do next"
+  bare_stop    | "C *Stop"             | "*Stop"              | "a case stops without a step"
+  stray_cases  | "</a>B"               | "</a>B *Stop here.*" | "there are cases without a question"
 }
 
 test "a broken link or an unclear step is refused" {
@@ -53,6 +51,18 @@ test "a broken link or an unclear step is refused" {
   expect read_back(edited(slip.from, slip.to)) fails Unreadable {
     file: "one.md",
     reason: slip.reason,
+  }
+}
+
+test "two steps can't have the same label or anchor" {
+  expect read_back(edited("**2a.**", "**2.**")) fails Unreadable {
+    file: "one.md",
+    reason: `expected "**2a.** ", on line 11, column 6`,
+  }
+
+  expect read_back(edited("1. A", `1. <a id="step-2"></a>A`)) fails Unreadable {
+    file: "one.md",
+    reason: `expected "step-1"></a>", on line 3, column 11`,
   }
 }
 
