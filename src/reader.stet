@@ -138,17 +138,9 @@ fn Library.after(self, sheet: Sheet, at: Size) -> Size? {
   }
 }
 
-// The caption has to agree with the target, since someone with a printout goes by that.
 fn Library.follow(self, from: Sheet, link: Link) -> Size {
   file = if link.file.is_empty() { from.file } else { link.file }
   to = @sheets.get(file) else fail from.fault("there's no article {file}")
-  var at: Size = 0, caption = copy to.document.title
-  if link.anchor is some(anchor) {
-    at = to.anchors.get(anchor) else fail from.fault("there's no anchor {anchor}")
-    step = "step {to.document.paragraphs[at].label}"
-    caption = if link.file.is_empty() { step } else { "{step} of {caption}" }
-  }
-
-  if link.caption != caption { fail from.fault("the link to {caption} says {link.caption}") }
-  to.step_at(at)
+  anchor = link.anchor else return to.step_at(0)
+  to.step_at(to.anchors.get(anchor) else fail from.fault("there's no anchor {anchor}"))
 }

@@ -36,14 +36,12 @@ test "the articles read as a chart" {
     == [(4, 1), (1, 0), (0, 0)]
 }
 
-table Slip     | from: Str             | to: Str              | reason: Str {
-  no_article   | "(two.md)"            | "(2.md)"             | "there's no article 2.md"
-  no_anchor    | `<a id="step-2"></a>` | ""                   | "there's no anchor step-2"
-  wrong_number | "[step 2]"            | "[step 1]"           | "the link to step 2 says step 1"
-  wrong_title  | "[Two]"               | "[One]"              | "the link to Two says One"
-  open_end     | " *Stop here.*"       | ""                   | "a list ends without saying what to do next"
-  bare_stop    | "C *Stop"             | "*Stop"              | "a case stops without a step"
-  stray_cases  | "</a>B"               | "</a>B *Stop here.*" | "there are cases without a question"
+table Slip    | from: Str             | to: Str              | reason: Str {
+  no_article  | "(two.md)"            | "(2.md)"             | "there's no article 2.md"
+  no_anchor   | `<a id="step-2"></a>` | ""                   | "there's no anchor step-2"
+  open_end    | " *Stop here.*"       | ""                   | "a list ends without saying what to do next"
+  bare_stop   | "C *Stop"             | "*Stop"              | "a case stops without a step"
+  stray_cases | "</a>B"               | "</a>B *Stop here.*" | "there are cases without a question"
 }
 
 test "a broken link or an unclear step is refused" {

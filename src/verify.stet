@@ -2,6 +2,7 @@
 import ./article { Limits, Page }
 import ./chart { Chart, Step, walk }
 import ./export { Export }
+import ./links
 import ./paragraphs { Document }
 import ./reader
 
@@ -14,6 +15,7 @@ pub spec fn are_faithful(pages: [Page], export: Export, limits: Limits) -> Bool 
     and reader.are_parsed_from(reading.documents, pages)
     and leads_the_same_way(reading.chart, export.chart)
     and are_within(reading.documents, limits)
+    and links.name_their_targets(pages, reading.documents)
     and have_flow_titles(reading.documents, export)
 }
 
@@ -35,6 +37,8 @@ pub fn verify(export: Export, limits: Limits, pages: [Page]) {
   if not is_equivalent(reading.chart, export.chart) {
     fail Mismatch { reason: "the articles don't lead through the same steps as the flows" }
   }
+
+  links.check(pages, reading.documents) catch e { fail Mismatch { reason: "{e.file}: {e.reason}" } }
 
   for flow, title in export.flow_titles {
     if reading.documents.get(flow)?.title != title {

@@ -57,6 +57,7 @@ test "any change to what the reader sees is caught" {
 
 test "a broken link is caught" {
   expect verdict(page.replace("(#step-1)", "(#top)")) == "a.md: there's no anchor top"
+  expect verdict(page.replace("[step 1]", "[step 2]")) == "a.md: the link to step 1 says step 2"
 }
 
 // A page with one step, which is an ending.
