@@ -1,3 +1,4 @@
+import random
 import ./chart { Screen }
 import ./paragraphs { Document }
 import ./samples { DrawnStep, from_drawn, sketch }
@@ -84,6 +85,27 @@ test "any chart converts" (drawn: List<DrawnStep>, max_depth: SmallCount, min_sh
     Limits { max_steps: each(1, 3, 8, 1000), max_depth },
     min_shared,
   ) succeeds
+}
+
+// Titles that look like a later part's, like each other, or like those that the tool makes up.
+const odd_titles: List<Text> = [
+  "Next steps", "Next steps 2", "Fix", "Fix (part 2)", "Fix (part 02)", "(part 2)", "(", "1. *A*",
+  "Two\nlines", ". Dot", "Écran", "???",
+]
+
+test "no title or text makes the check refuse good articles" (
+  drawn: List<DrawnStep>,
+  seed: u64,
+  max_steps: SmallCount,
+) {
+  var flows = from_drawn(drawn), rng = random.new(seed)
+  for edit title in flows.flow_titles { title = odd_titles[rng.below(odd_titles.size)] }
+  for at in 0..flows.sources.size {
+    flows.chart.steps[at].screen.text = odd_titles[rng.below(odd_titles.size)]
+    flows.sources[at].title = odd_titles.get(rng.below(2 * odd_titles.size))
+  }
+
+  expect convert(flows, Limits { max_steps, max_depth: 2 }, min_shared: 1) succeeds
 }
 
 // A page's file name, and all of its text but the steps themselves, which `convert` has checked.

@@ -6,6 +6,8 @@ pub data BadLink { file: Text, reason: Text }
 
 // `documents` has an item for each page.
 pub spec fn name_their_targets(pages: [Page], documents: [Document]) -> Bool {
+  opaque
+
   every from, document in documents {
     (if document.redirect is some(link) { has_target(link, from, pages, documents) })
       and every paragraph in document.paragraphs {

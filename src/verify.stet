@@ -5,6 +5,7 @@ import ./export { Export }
 import ./links
 import ./paragraphs { Document }
 import ./reader
+import ./titles
 
 // The articles are wrong, which is a bug in this program.
 pub data Mismatch { reason: Text }
@@ -16,7 +17,8 @@ pub spec fn are_faithful(pages: [Page], export: Export, limits: Limits) -> Bool 
     and leads_the_same_way(reading.chart, export.chart)
     and are_within(reading.documents, limits)
     and links.name_their_targets(pages, reading.documents)
-    and have_flow_titles(reading.documents, export)
+    and titles.are_right(reading, export)
+    and titles.name_the_files(reading.documents, pages)
 }
 
 // The first pages have to be those of the export's flows, in order.
@@ -34,22 +36,12 @@ pub fn verify(export: Export, limits: Limits, pages: [Page]) {
     }
   }
 
-  if not is_equivalent(reading.chart, export.chart) {
-    fail Mismatch { reason: "the articles don't lead through the same steps as the flows" }
-  }
+  origins = match_steps(reading.chart, export.chart)
+    else fail Mismatch { reason: "the articles don't lead through the same steps as the flows" }
 
   links.check(pages, reading.documents) catch e { fail Mismatch { reason: "{e.file}: {e.reason}" } }
 
-  for flow, title in export.flow_titles {
-    if reading.documents.get(flow)?.title != title {
-      fail Mismatch { reason: "a flow's article doesn't have its title" }
-    }
-  }
-}
-
-// A reader picks an article by its title, so that has to be the title of the flow that it follows.
-pub spec fn have_flow_titles(documents: [Document], export: Export) -> Bool {
-  every flow, title in export.flow_titles { documents.get(flow)?.title == title }
+  titles.check(pages, reading, export, origins) catch e { fail Mismatch { reason: e.reason } }
 }
 
 pub spec fn are_within(documents: [Document], limits: Limits) -> Bool {
@@ -68,14 +60,15 @@ pub spec fn leads_the_same_way(written: Chart, original: Chart) -> Bool {
   }
 }
 
-fn is_equivalent(written: Chart, original: Chart) -> Bool {
-  claim if result { leads_the_same_way(written, original) }
+// Returns the original of each written step, or none unless the charts lead the same way.
+fn match_steps(written: Chart, original: Chart) -> List<Size>? {
+  claim if result is not none { leads_the_same_way(written, original) }
 
-  if written.starts.size < original.starts.size { return false }
-  origins = guess_origins(written, original) else return false
-  if not is_copy(written, original, origins) { return false }
+  if written.starts.size < original.starts.size { return none }
+  origins = try guess_origins(written, original)
+  if not is_copy(written, original, origins) { return none }
   for flow, start in original.starts {
-    if not is_same_place(written.starts[flow], start, origins) { return false }
+    if not is_same_place(written.starts[flow], start, origins) { return none }
   }
 
   prove every flow, start in original.starts {
@@ -86,7 +79,7 @@ fn is_equivalent(written: Chart, original: Chart) -> Bool {
     copies_walk_alike(written, original, origins, written.starts[flow], start, ways)
   }
 
-  true
+  origins
 }
 
 // Walks both charts side by side, to find the original of each written step. It returns none if

@@ -23,7 +23,7 @@ const page = """
 fn verdict(text: Str, max_steps: Int = 5, max_depth: Int = 2) -> Text {
   var original = sketch("a>b b?c,d c d?c,a")
   original.chart.steps[0].screen.warnings = ["Hot."]
-  verify(original, Limits { max_steps, max_depth }, [Page { file: "a.md", text }]) catch e {
+  verify(original, Limits { max_steps, max_depth }, [Page { file: "flow-a.md", text }]) catch e {
     return e.reason
   }
 
@@ -56,8 +56,9 @@ test "any change to what the reader sees is caught" {
 }
 
 test "a broken link is caught" {
-  expect verdict(page.replace("(#step-1)", "(#top)")) == "a.md: there's no anchor top"
-  expect verdict(page.replace("[step 1]", "[step 2]")) == "a.md: the link to step 1 says step 2"
+  expect verdict(page.replace("(#step-1)", "(#top)")) == "flow-a.md: there's no anchor top"
+  expect verdict(page.replace("[step 1]", "[step 2]"))
+    == "flow-a.md: the link to step 1 says step 2"
 }
 
 // A page with one step, which is an ending.
@@ -74,4 +75,52 @@ test "articles can't have each other's flow titles" {
   expect verify(flows, limits, swapped) fails Mismatch {
     reason: "a flow's article doesn't have its title",
   }
+}
+
+// Flow a goes on to step b, in an article that has this title and file.
+fn title_verdict(flows: Export, title: Str, file: Str) -> Text {
+  warnings = flows.chart.steps[1].screen.warnings.map(text => "**Warning:** {text}\\\n   ")
+  pages = [
+    Page { file: "flow-a.md", text: "# Flow a\n\n1. A *Continue with [{title}]({file}).*\n" },
+    ending(file, title, warnings.join("") + "B"),
+  ]
+
+  verify(flows, Limits { max_steps: 1, max_depth: 1 }, pages) catch e { return e.reason }
+  "passed"
+}
+
+const misnamed = "an article isn't named for its first step"
+
+fn with_warning() -> Export {
+  var flows = sketch("a>b b")
+  flows.chart.steps[1].screen.warnings = ["Hot."]
+  flows
+}
+
+test "only a step without warnings may lend its words to a title" {
+  expect title_verdict(sketch("a>b b"), "B", "b.md") == "passed"
+  expect title_verdict(with_warning(), "Next steps", "next-steps.md") == "passed"
+  expect title_verdict(with_warning(), "Next steps 2", "next-steps-2.md") == "passed"
+  expect title_verdict(with_warning(), "Flow a (part 2)", "flow-a-part-2.md") == "passed"
+
+  title = each("B", "Hot.", "Next steps B", "B (part 2)", "Flow a (part B)", "Flow a (part 2) B")
+  expect title_verdict(with_warning(), title, "x.md") == misnamed
+}
+
+test "an article can't take another step's or a flow's name" {
+  var flows = sketch("a>b b")
+  flows.sources[0].title = "Start"
+  expect title_verdict(flows, each("A", "Start", "Flow a", "Next steps"), "x.md") == misnamed
+}
+
+test "a title that an editor gave has to be used" {
+  var flows = with_warning()
+  flows.sources[1].title = "B"
+  expect title_verdict(flows, "B", "b.md") == "passed"
+  expect title_verdict(flows, "Next steps", "next-steps.md") == misnamed
+}
+
+test "a file name can't have words that its title doesn't" {
+  expect title_verdict(with_warning(), "Next steps", each("b.md", "next-steps-b.md"))
+    == "a file isn't named after its title"
 }
