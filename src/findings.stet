@@ -1,53 +1,47 @@
 // Finds what an editor has to mend in an export: steps that nobody gets to, and dead ends.
 import graph
 import json
-import ./chart { Chart, Step }
+import ./chart { Chart }
 import ./export { Export }
+import ./routes { is_reachable }
 
 pub type Finding =
   | unreachable(step: Size)
   | dead_end(step: Size, way: Size)
   | endless_loop(steps: List<Size>)  // Whatever the reader answers, they stay among these steps.
 
-// The step that a reader is at after taking each of these ways in turn, if they get that far.
-pub spec fn destination(chart: Chart, start: Size, ways: [Int]) -> Size? {
-  decreases ways.size
-
-  way = ways.last() else return start
-  before = destination(chart, start, ways[..ways.size - 1]) else return none
-  step = chart.steps.get(before) else return none
-  step.next.get(way) else none
+pub spec fn is_dead_end(chart: Chart, at: Size, way: Size) -> Bool {
+  chart.steps.get(at) is some(step) and way < step.next.size and step.next[way] is none
 }
 
-pub spec fn is_reported_rightly(chart: Chart, at: Size, findings: [Finding]) -> Bool {
-  step = chart.steps.get(at) else return true
-  not findings.has(:unreachable(at)) and every way, next in step.next {
-    if next is none { findings.has(:dead_end(at, way)) }
+// Every step that nobody gets to is reported, and so is every dead end that somebody does.
+pub spec fn is_reported(chart: Chart, at: Size, findings: [Finding]) -> Bool {
+  if not is_reachable(chart, at) { return findings.has(:unreachable(at)) }
+  every way: Size {
+    if is_dead_end(chart, at, way) { findings.has(:dead_end(at, way)) }
+  }
+}
+
+pub spec fn Finding.is_true_of(self, chart: Chart) -> Bool {
+  match self {
+    :unreachable(at) => at < chart.steps.size and not is_reachable(chart, at)
+    :dead_end(at, way) => is_reachable(chart, at) and is_dead_end(chart, at, way)
+    :endless_loop(_) => true
   }
 }
 
 pub fn find(chart: Chart) -> List<Finding> {
-  // A step that a reader can get to is never called unreachable, and all its dead ends are
-  // reported.
-  claim every start in chart.starts {
-    every ways: List<Int> {
-      if destination(chart, start, ways) is some(at) { is_reported_rightly(chart, at, result) }
-    }
-  }
+  claim every at in 0..chart.steps.size { is_reported(chart, at, result) }
+  claim every finding in result { finding.is_true_of(chart) }
 
-  reached = reachable_steps(chart)
+  reached = routes.reachable_steps(chart)
   var findings = List<Finding>()
-  for at, step in chart.steps {
-    invariant every earlier in 0..at {
-      if reached.has(earlier) { is_reported_rightly(chart, earlier, findings) }
-    }
-
-    invariant every found in findings {
-      if found is :unreachable(lost) { not reached.has(lost) }
-    }
+  for at in 0..chart.steps.size {
+    invariant every earlier in 0..at { is_reported(chart, earlier, findings) }
+    invariant every finding in findings { finding.is_true_of(chart) }
 
     if reached.has(at) {
-      findings.append(dead_ends(at, step))
+      findings.append(dead_ends(chart, at))
     } else {
       findings.push(:unreachable(at))
     }
@@ -57,48 +51,17 @@ pub fn find(chart: Chart) -> List<Finding> {
   findings + loops.map(steps => Finding.endless_loop(steps))
 }
 
-fn reachable_steps(chart: Chart) -> Set<Size> {
-  claim every start in chart.starts {
-    every ways: List<Int> {
-      if destination(chart, start, ways) is some(at) { result.has(at) }
-    }
+fn dead_ends(chart: Chart, at: Size) -> List<Finding> {
+  claim every way: Size {
+    if is_dead_end(chart, at, way) { result.has(:dead_end(at, way)) }
   }
 
-  reached = graph.reachable(chart.starts, at => chart.successors(at))
-  prove every start in chart.starts {
-    every ways: List<Int> {
-      if destination(chart, start, ways) is some(at) { reached.has(at) }
-    }
-  } by {
-    stays_inside(chart, reached, start, ways)
+  claim every finding in result {
+    finding is :dead_end(step, way) and step == at and is_dead_end(chart, at, way)
   }
-
-  reached
-}
-
-proof fn stays_inside(chart: Chart, steps: Set<Size>, start: Size, ways: [Int]) {
-  require steps.has(start)
-  require every at, step in chart.steps {
-    every next in step.next {
-      if steps.has(at) and next is some(to) { steps.has(to) }
-    }
-  }
-
-  claim if destination(chart, start, ways) is some(at) { steps.has(at) }
-  decreases ways.size
-
-  if not ways.is_empty() { stays_inside(chart, steps, start, ways[..ways.size - 1]) }
-}
-
-fn dead_ends(at: Size, step: Step) -> List<Finding> {
-  claim every way, next in step.next {
-    if next is none { result.has(:dead_end(at, way)) }
-  }
-
-  claim every finding in result { finding is :dead_end(_, _) }
 
   var found = List<Finding>()
-  for way, next in step.next {
+  for way, next in chart.steps[at].next {
     if next is none { found.push(:dead_end(at, way)) }
   }
 

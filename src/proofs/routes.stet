@@ -1,0 +1,132 @@
+part of routes
+
+pub proof fn leads_to_itself(chart: Chart, at: Size) {
+  claim leads_to(chart, at, at)
+
+  route_leads(chart, at, at, Route { ways: [] })
+}
+
+proof fn route_leads(chart: Chart, from: Size, to: Size, route: Route) {
+  require destination(chart, from, route.ways) == to
+  claim leads_to(chart, from, to)
+}
+
+pub proof fn way_leads(chart: Chart, from: Size, to: Size) {
+  require has_way(chart, from, to)
+  claim leads_to(chart, from, to)
+
+  if chart.steps[from].next.find(to) is some(way) {
+    route_leads(chart, from, to, Route { ways: [way] })
+  }
+}
+
+pub proof fn leads_on(chart: Chart, from: Size, via: Size, to: Size) {
+  require leads_to(chart, from, via), leads_to(chart, via, to)
+  claim leads_to(chart, from, to)
+
+  prove every first: Route {
+    every second: Route {
+      if destination(chart, from, first.ways) == via
+          and destination(chart, via, second.ways) == to {
+        leads_to(chart, from, to)
+      }
+    }
+  } by {
+    routes_join(chart, from, via, first.ways, second.ways)
+    route_leads(chart, from, to, Route { ways: first.ways + second.ways })
+  }
+}
+
+proof fn routes_join(chart: Chart, from: Size, via: Size, first: [Int], second: [Int]) {
+  require destination(chart, from, first) == via
+  claim destination(chart, from, first + second) == destination(chart, via, second)
+  decreases second.size
+
+  if not second.is_empty() {
+    routes_join(chart, from, via, first, second[..second.size - 1])
+    prove (first + second)[..first.size + second.size - 1] == first + second[..second.size - 1]
+  } else {
+    prove first + second == first
+  }
+}
+
+spec fn is_closed(chart: Chart, steps: Set<Size>) -> Bool {
+  every from in steps {
+    every to: Size {
+      if has_way(chart, from, to) { steps.has(to) }
+    }
+  }
+}
+
+proof fn stays_inside(chart: Chart, steps: Set<Size>, start: Size, ways: [Int]) {
+  require steps.has(start), is_closed(chart, steps)
+  claim if destination(chart, start, ways) is some(at) { steps.has(at) }
+  decreases ways.size
+
+  if not ways.is_empty() {
+    stays_inside(chart, steps, start, ways[..ways.size - 1])
+    if destination(chart, start, ways[..ways.size - 1]) is some(before)
+        and destination(chart, start, ways) is some(at) {
+      prove has_way(chart, before, at)
+    }
+  }
+}
+
+proof fn leads_inside(chart: Chart, steps: Set<Size>, from: Size, to: Size) {
+  require steps.has(from), is_closed(chart, steps), leads_to(chart, from, to)
+  claim steps.has(to)
+
+  prove every route: Route {
+    if destination(chart, from, route.ways) == to { steps.has(to) }
+  } by {
+    stays_inside(chart, steps, from, route.ways)
+  }
+}
+
+// Whether each step is a start, or comes right after an earlier one.
+spec fn is_search_order(chart: Chart, starts: [Size], order: [Size]) -> Bool {
+  every at, step in order {
+    starts.has(step) or any earlier in 0..at { has_way(chart, order[earlier], step) }
+  }
+}
+
+proof fn found_is_led_to(chart: Chart, starts: [Size], order: [Size], at: Int) {
+  require is_search_order(chart, starts, order), 0 <= at < order.size
+  claim any start in starts { leads_to(chart, start, order[at]) }
+  decreases at
+
+  leads_to_itself(chart, order[at])
+  prove every earlier in 0..at {
+    if has_way(chart, order[earlier], order[at]) {
+      any start in starts { leads_to(chart, start, order[at]) }
+    }
+  } by {
+    found_is_led_to(chart, starts, order, earlier)
+    way_leads(chart, order[earlier], order[at])
+    if starts.first_where(start => leads_to(chart, start, order[earlier])) is some(start) {
+      leads_on(chart, start, order[earlier], order[at])
+    }
+  }
+}
+
+proof fn search_is_exact(chart: Chart, starts: [Size], found: Set<Size>) {
+  require every start in starts { found.has(start) }
+  require is_closed(chart, found), is_search_order(chart, starts, found.keys())
+  claim every at: Size {
+    found.has(at) == any start in starts { leads_to(chart, start, at) }
+  }
+
+  prove every at, step in found.keys() {
+    any start in starts { leads_to(chart, start, step) }
+  } by {
+    found_is_led_to(chart, starts, found.keys(), at)
+  }
+
+  prove every start in starts {
+    every at: Size {
+      if leads_to(chart, start, at) { found.has(at) }
+    }
+  } by {
+    leads_inside(chart, found, start, at)
+  }
+}
