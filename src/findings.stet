@@ -1,8 +1,8 @@
 // Finds what an editor has to mend in an export: steps that nobody gets to, and dead ends.
-import graph
 import json
 import ./chart { Chart }
 import ./export { Export }
+import ./loops
 import ./routes { is_reachable }
 
 pub type Finding =
@@ -47,8 +47,8 @@ pub fn find(chart: Chart) -> List<Finding> {
     }
   }
 
-  loops = endless_loops(chart).filter(steps => reached.has(steps[0]))
-  findings + loops.map(steps => Finding.endless_loop(steps))
+  reached_loops = loops.find(chart).filter(steps => reached.has(steps[0]))
+  findings + reached_loops.map(steps => Finding.endless_loop(steps))
 }
 
 fn dead_ends(chart: Chart, at: Size) -> List<Finding> {
@@ -66,25 +66,6 @@ fn dead_ends(chart: Chart, at: Size) -> List<Finding> {
   }
 
   found
-}
-
-fn endless_loops(chart: Chart) -> List<List<Size>> {
-  edges =
-    graph.Graph.filled_by(chart.steps.size, (edges, at) => edges.add_all(chart.successors(at)))
-  components = edges.strongly_connected_components()
-  var loops = List<List<Size>>()
-  for component in 0..components.count {
-    members = components.members(component)
-    is_endless = members.all(member => {
-      step = chart.steps[member]
-      not step.is_ending()
-        and step.next.all(next => next is some(to) and components.labels[to] == component)
-    })
-
-    if is_endless { loops.push(members.map(member => Size(member)).sorted()) }
-  }
-
-  loops.sorted()
 }
 
 pub fn Finding.describe(self, export: Export) -> Text {

@@ -109,11 +109,10 @@ proof fn found_is_led_to(chart: Chart, starts: [Size], order: [Size], at: Int) {
   }
 }
 
-proof fn search_is_exact(chart: Chart, starts: [Size], found: Set<Size>) {
-  require every start in starts { found.has(start) }
-  require is_closed(chart, found), is_search_order(chart, starts, found.keys())
-  claim every at: Size {
-    found.has(at) == any start in starts { leads_to(chart, start, at) }
+proof fn all_found_are_led_to(chart: Chart, starts: [Size], found: Set<Size>) {
+  require is_search_order(chart, starts, found.keys())
+  claim every step in found {
+    any start in starts { leads_to(chart, start, step) }
   }
 
   prove every at, step in found.keys() {
@@ -121,12 +120,67 @@ proof fn search_is_exact(chart: Chart, starts: [Size], found: Set<Size>) {
   } by {
     found_is_led_to(chart, starts, found.keys(), at)
   }
+}
 
+proof fn search_is_exact(chart: Chart, starts: [Size], found: Set<Size>) {
+  require every start in starts { found.has(start) }
+  require is_closed(chart, found), is_search_order(chart, starts, found.keys())
+  claim every at: Size {
+    found.has(at) == any start in starts { leads_to(chart, start, at) }
+  }
+
+  all_found_are_led_to(chart, starts, found)
   prove every start in starts {
     every at: Size {
       if leads_to(chart, start, at) { found.has(at) }
     }
   } by {
     leads_inside(chart, found, start, at)
+  }
+}
+
+// What holds all through `mark_all_before`.
+spec fn is_marking(
+  chart: Chart,
+  goal: Size,
+  before: [Bool],
+  marked: [Bool],
+  pending: [Size],
+) -> Bool {
+  marked.size == before.size
+    and marked.get(goal) == true
+    and (every at in pending { at < marked.size and leads_to(chart, at, goal) })
+    and every at, was_marked in before {
+      if was_marked { marked[at] } else { not marked[at] or leads_to(chart, at, goal) }
+    }
+}
+
+pub proof fn marks_spread_back(chart: Chart, marked: [Bool], from: Size, to: Size) {
+  require is_closed_backward(chart, marked), leads_to(chart, from, to)
+  claim if marked.get(to) == true { marked.get(from) == true }
+
+  prove every route: Route {
+    if destination(chart, from, route.ways) == to and marked.get(to) == true {
+      marked.get(from) == true
+    }
+  } by {
+    marks_spread_along(chart, marked, from, route.ways)
+  }
+}
+
+proof fn marks_spread_along(chart: Chart, marked: [Bool], start: Size, ways: [Int]) {
+  require is_closed_backward(chart, marked)
+  claim if destination(chart, start, ways) is some(at) and marked.get(at) == true {
+    marked.get(start) == true
+  }
+
+  decreases ways.size
+
+  if not ways.is_empty() {
+    marks_spread_along(chart, marked, start, ways[..ways.size - 1])
+    if destination(chart, start, ways[..ways.size - 1]) is some(before)
+        and destination(chart, start, ways) is some(at) {
+      prove has_way(chart, before, at)
+    }
   }
 }
