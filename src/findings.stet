@@ -3,36 +3,73 @@ import json
 import ./chart { Chart }
 import ./export { Export }
 import ./loops
-import ./routes { is_reachable }
+import ./routes { is_reachable, leads_to }
 
 pub type Finding =
   | unreachable(step: Size)
   | dead_end(step: Size, way: Size)
   | endless_loop(steps: List<Size>)  // Whatever the reader answers, they stay among these steps.
 
-pub spec fn is_dead_end(chart: Chart, at: Size, way: Size) -> Bool {
+spec fn is_dead_end(chart: Chart, at: Size, way: Size) -> Bool {
   chart.steps.get(at) is some(step) and way < step.next.size and step.next[way] is none
 }
 
-// Every step that nobody gets to is reported, and so is every dead end that somebody does.
-pub spec fn is_reported(chart: Chart, at: Size, findings: [Finding]) -> Bool {
+// Every step that nobody gets to is reported. So is every dead end and endless loop that somebody
+// does get to, and nothing else.
+pub spec fn are_exact(findings: [Finding], chart: Chart) -> Bool {
+  (every at in 0..chart.steps.size {
+    is_reported(chart, at, findings)
+      and if is_reachable(chart, at) and loops.is_in_endless_loop(chart, at) {
+        is_in_reported_loop(at, findings)
+      }
+  }) and every finding in findings { finding.is_true_of(chart) }
+}
+
+spec fn is_reported(chart: Chart, at: Size, findings: [Finding]) -> Bool {
   if not is_reachable(chart, at) { return findings.has(:unreachable(at)) }
   every way: Size {
     if is_dead_end(chart, at, way) { findings.has(:dead_end(at, way)) }
   }
 }
 
-pub spec fn Finding.is_true_of(self, chart: Chart) -> Bool {
+spec fn is_in_reported_loop(at: Size, findings: [Finding]) -> Bool {
+  any finding in findings { finding is :endless_loop(steps) and steps.has(at) }
+}
+
+spec fn Finding.is_true_of(self, chart: Chart) -> Bool {
   match self {
     :unreachable(at) => at < chart.steps.size and not is_reachable(chart, at)
     :dead_end(at, way) => is_reachable(chart, at) and is_dead_end(chart, at, way)
-    :endless_loop(_) => true
+    :endless_loop(steps) => loops.is_endless_loop(chart, steps) and is_reachable(chart, steps[0])
+  }
+}
+
+// The harm that findings are for: if there are none, then wherever a reader has got to, some
+// answers still take them to an ending.
+pub proof fn nobody_is_stuck_unreported(chart: Chart, at: Size) {
+  require are_exact([], chart), is_reachable(chart, at)
+  require every step: Size {
+    if is_reachable(chart, step) { step < chart.steps.size }
+  }
+
+  claim any end, step in chart.steps { leads_to(chart, at, end) and step.is_ending() }
+
+  loops.leads_to_exit_or_loop(chart, at)
+  prove every end: Size {
+    if leads_to(chart, at, end)
+        and (loops.is_exit(chart, end) or loops.is_in_endless_loop(chart, end)) {
+      end < chart.steps.size and chart.steps[end].is_ending()
+    }
+  } by {
+    routes.reaches_on(chart, at, end)
+    if chart.steps.get(end) is some(step) and step.next.find(none) is some(way) {
+      prove is_dead_end(chart, end, way)
+    }
   }
 }
 
 pub fn find(chart: Chart) -> List<Finding> {
-  claim every at in 0..chart.steps.size { is_reported(chart, at, result) }
-  claim every finding in result { finding.is_true_of(chart) }
+  claim are_exact(result, chart)
 
   reached = routes.reachable_steps(chart)
   var findings = List<Finding>()
@@ -47,8 +84,28 @@ pub fn find(chart: Chart) -> List<Finding> {
     }
   }
 
-  reached_loops = loops.find(chart).filter(steps => reached.has(steps[0]))
-  findings + reached_loops.map(steps => Finding.endless_loop(steps))
+  findings + endless_loops(chart, reached)
+}
+
+fn endless_loops(chart: Chart, reached: Set<Size>) -> List<Finding> {
+  proved require every at: Size { reached.has(at) == is_reachable(chart, at) }
+  claim every finding in result { finding.is_true_of(chart) }
+  claim every at: Size {
+    if is_reachable(chart, at) and loops.is_in_endless_loop(chart, at) {
+      is_in_reported_loop(at, result)
+    }
+  }
+
+  all = loops.find(chart)
+  prove every steps in all {
+    every at in steps {
+      if is_reachable(chart, at) { reached.has(steps[0]) }
+    }
+  } by {
+    routes.reaches_on(chart, at, steps[0])
+  }
+
+  all.filter(steps => reached.has(steps[0])).map(steps => Finding.endless_loop(steps))
 }
 
 fn dead_ends(chart: Chart, at: Size) -> List<Finding> {

@@ -37,6 +37,15 @@ pub proof fn leads_on(chart: Chart, from: Size, via: Size, to: Size) {
   }
 }
 
+pub proof fn reaches_on(chart: Chart, from: Size, to: Size) {
+  require is_reachable(chart, from), leads_to(chart, from, to)
+  claim is_reachable(chart, to)
+
+  if chart.starts.first_where(start => leads_to(chart, start, from)) is some(start) {
+    leads_on(chart, start, from, to)
+  }
+}
+
 proof fn routes_join(chart: Chart, from: Size, via: Size, first: [Int], second: [Int]) {
   require destination(chart, from, first) == via
   claim destination(chart, from, first + second) == destination(chart, via, second)
