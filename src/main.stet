@@ -8,11 +8,25 @@ import printf
 import system
 import ./article { Count, Limits, Page }
 import ./convert
-import ./export
-import ./findings
+import ./export { Export }
+import ./findings { Finding }
+import ./verify
 
-// Only articles that have passed their check are saved.
-claim before save(_, pages) { convert.convert returned pages }
+// What's saved is faithful to the export that the command line names, under the limits that it
+// gives, and goes in the folder that it names.
+claim before save(folder, pages) {
+  any cli.read<Options>(_, _, _, _, _) returned options {
+    folder == options.folder.path() and any io.read(path, _) returned source {
+      path == options.export_file.path()
+        and export.parse(source) returns flows
+        and verify.are_faithful(pages, flows, Limits {
+          max_steps: options.max_steps,
+          max_depth: options.max_depth,
+        })
+    }
+  }
+}
+
 claim never uses files except [io.read, save]
 
 // Turns troubleshooting flows into help articles.
@@ -34,7 +48,7 @@ table Trouble | exit_code: u8 {
 
 data Failure { trouble: Trouble, message: Text }
 
-fn read_export(file: cli.File) -> export.Export {
+fn read_export(file: cli.File) -> Export {
   source = io.read(file.path()) catch e { fail Failure { trouble: :bad_export, message: "{e}" } }
   export.parse(source) catch e {
     fail Failure { trouble: :bad_export, message: "{file.text()}: {e.message}" }
@@ -43,6 +57,15 @@ fn read_export(file: cli.File) -> export.Export {
 
 // The folder appears whole or not at all, and one that has anything in it is left alone.
 fn save(folder: Path, pages: [Page]) {
+  claim never uses files except [file_trees.save_tree_with, file_trees.TreeWriter.add_file]
+  claim before file_trees.save_tree_with(to, how, _) { to == folder and not how.replace_target }
+
+  // Each page is added once, under its own name.
+  claim if succeeds { file_trees.TreeWriter.add_file.calls.size == pages.size }
+  claim before file_trees.TreeWriter.add_file(_, name, _, _) {
+    pages.get(file_trees.TreeWriter.add_file.calls.size)?.file == name
+  }
+
   options = system.TreeOptions {
     max_total_bytes: Size.largest(),
     max_entries: Size.largest(),
@@ -55,7 +78,49 @@ fn save(folder: Path, pages: [Page]) {
   })
 }
 
+// Prints a line for each page and then for each finding, and nothing else.
+fn report(pages: [Page], found: [Finding], flows: Export) {
+  claim Console.print.calls.size == pages.size + found.size
+  claim before Console.print(line) {
+    if Console.print.calls.size < pages.size {
+      line == "wrote {pages[Console.print.calls.size].file}"
+    } else {
+      found.get(Console.print.calls.size - pages.size) is some(finding)
+        and line == printf.replace_control_chars(finding.describe(flows))
+    }
+  }
+
+  claim never uses Console except [Console.print]
+
+  for page in pages { Console.print("wrote {page.file}") }
+  for finding in found {
+    Console.print(printf.replace_control_chars(finding.describe(flows)))
+  }
+}
+
 fn run(options: Options) -> u8 {
+  // There's one export and one folder, so the claims here and above are about the same ones.
+  claim io.read.calls.size <= 1 and save.calls.size <= 1 and report.calls.size <= 1
+  claim never uses Console except [report]
+
+  // The report is of the pages that were saved, and of exactly the findings of the export that was
+  // read. The exit code says whether there are any.
+  claim before report(pages, found, flows) {
+    (any save(_, saved) returned _ { saved == pages })
+      and findings.are_exact(found, flows.chart)
+      and any io.read(_, _) returned source {
+        export.parse(source) returns parsed and parsed == flows
+      }
+  }
+
+  claim if succeeds {
+    any report(_, found, _) returned _ {
+      result == if found.is_empty() { 0 } else { 1 }
+    }
+  }
+
+  claim if fails { report never called and not save returned _ }
+
   flows = read_export(options.export_file)
   limits = Limits { max_steps: options.max_steps, max_depth: options.max_depth }
   pages = convert.convert(flows, limits, options.min_shared) catch e {
@@ -66,16 +131,23 @@ fn run(options: Options) -> u8 {
     fail Failure { trouble: :not_saved, message: "can't save {options.folder.text()}: {e}" }
   }
 
-  for page in pages { Console.print("wrote {page.file}") }
   found = findings.find(flows.chart)
-  for finding in found {
-    Console.print(printf.replace_control_chars(finding.describe(flows)))
-  }
-
+  report(pages, found, flows)
   if found.is_empty() { 0 } else { 1 }
 }
 
 fn main() -> u8 {
+  // If it returns, which it doesn't for --help, the code is that of a run on the command line's
+  // options, or else at least 2.
+  claim run.calls.size <= 1
+  claim before run(given) {
+    any cli.read<Options>(_, _, _, _, _) returned options { given == options }
+  }
+
+  claim every run(_) returned code { code == result }
+  claim if not run returned _ { result >= 2 }
+  claim never uses Console except [run, cli.read, cli.report]
+
   options = cli.read<Options>("unflow") catch e { return cli.report(e) }
   run(options) catch failure {
     io.report(failure.trouble.exit_code, "unflow: {system.unquoted_line(failure.message)}")

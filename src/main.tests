@@ -45,6 +45,23 @@ test "findings are printed, and the exit code is 1" with scenarios {
   })
 }
 
+test "a loop with no way out is a finding by itself" with scenarios {
+  with_tool(() => {
+    write_file("loop.json", lamp.replace(`"kind": "ending"`, `"kind": "instruction", "next": "a"`))
+    expect run_command("loop.json out") == CommandResult {
+      exit_code: 1,
+      stdout: "wrote lamp.md\ndead end: there's no way out of the loop through \"a\", \"b\"\n",
+    }
+  })
+}
+
+test "a file that's in the folder's place is left alone" with scenarios {
+  with_tool(() => {
+    expect run_command("lamp.json lamp.json").exit_code == 3
+    expect read_file("lamp.json") == lamp
+  })
+}
+
 test "a folder that has files is left alone" with scenarios {
   with_tool(() => {
     write_file("out/lamp.md", "edited by hand")
@@ -126,6 +143,13 @@ fn saved_names(export_text: Str, options: Str = "") -> List<Text> {
   ran = run_command("export.json out {options}")
   expect ran.exit_code == 0
   ran.stdout.lines().map(line => "{line.trim_prefix("wrote ").trim_suffix(".md")}")
+}
+
+test "--min-shared sets how long a shared ending has to be to get an article" with scenarios {
+  with_tool(() => {
+    (least, count) = each((4, 3), (5, 2))
+    expect saved_names(phone, "--min-shared {least}").size == count
+  })
 }
 
 test "a step's own title is used, even if it has warnings" with scenarios {
