@@ -103,13 +103,13 @@ table TextFault | message: Str {
   control       | "has a control character"
 }
 
+const allowed_controls = ascii_set("\n\t")
+
 // Drops the space around a text and around each of its lines, which Markdown wouldn't show.
 fn tidy(text: Str) -> Text {
   tidied = unicode.trim(text).lines().map(line => unicode.trim(line)).join("\n")
   if tidied.is_empty() { fail TextFault.blank }
-  if tidied.bytes.any(byte => (byte < ' ' or byte == 0x7f) and byte is not '\n' | '\t') {
-    fail TextFault.control
-  }
+  if tidied.split_in(allowed_controls).any(piece => piece.has_controls()) { fail TextFault.control }
 
   tidied
 }

@@ -34,6 +34,12 @@ test "a text keeps its line breaks, and loses the space around them" {
   expect tidy("a\rb") fails :control
 }
 
+test "any control character but a tab or a line break is refused, even beyond ASCII" {
+  expect tidy("a\tb\nc\u{a0}é") == "a\tb\nc\u{a0}é"
+  control = each("\u{0}", "\u{1f}", "\u{7f}", "\u{80}", "\u{9b}", "\u{9f}")
+  expect tidy("a{control}b") fails :control
+}
+
 test "a step that can't be read in just one way is refused" {
   expect refusal(
     `{"id": "a", "kind": "ending", "text": "x"}, {"id": "a", "kind": "ending", "text": "y"}`
