@@ -29,24 +29,85 @@ data StepJson {
 
 ExportJson is Json
 
+// Nothing that the JSON says is lost, added or mixed up, apart from the space around texts.
+pub spec fn is_read_from(export: Export, source: [u8]) -> Bool {
+  json.decode_strict<ExportJson>(source) returns given
+    and export.chart.steps.size == given.steps.size
+    and export.sources.size == given.steps.size
+    and export.chart.starts.size == given.flows.size
+    and export.flow_titles.size == given.flows.size
+    and (every at, step in given.steps {
+      is_step_of(export.chart.steps[at], export.sources[at], step, given.steps)
+    })
+    and every at, flow in given.flows {
+      given.steps.get(export.chart.starts[at])?.id == flow.start
+        and is_tidied(export.flow_titles[at], flow.title)
+    }
+}
+
+spec fn is_step_of(step: Step, source: Source, given: StepJson, all: [StepJson]) -> Bool {
+  opaque
+
+  source.id == given.id
+    and is_title_of(source.title, given)
+    and is_screen_of(step.screen, given)
+    and are_ways_of(source.next_ids, given)
+    and step.next.size == source.next_ids.size
+    and every way, id in source.next_ids { is_position_of(step.next[way], id, all) }
+}
+
+spec fn is_title_of(title: Text?, given: StepJson) -> Bool {
+  given_title = given.title else return title is none
+  title is some(text) and is_tidied(text, given_title)
+}
+
+spec fn is_screen_of(screen: Screen, given: StepJson) -> Bool {
+  is_tidied(screen.text, given.text)
+    and screen.warnings.size == given.warnings.size
+    and (every at, warning in given.warnings { is_tidied(screen.warnings[at], warning) })
+    and screen.answers.size == given.answers.size
+    and every at, answer in given.answers { is_tidied(screen.answers[at], answer.label) }
+}
+
+spec fn are_ways_of(ids: [Text?], given: StepJson) -> Bool {
+  if not given.answers.is_empty() {
+    return given.next is none and ids == given.answers.map(answer => answer.next)
+  }
+
+  if given.kind == :ending { given.next is none and ids.is_empty() } else { ids == [given.next] }
+}
+
+// A way leads to the one step that has its id, and is a dead end only if there's no such step.
+spec fn is_position_of(position: Size?, id: Text?, all: [StepJson]) -> Bool {
+  (if position is some(at) { at < all.size })
+    and every at, step in all { (id == step.id) == (position == at) }
+}
+
+spec fn is_tidied(text: Str, given: Str) -> Bool { tidy(given) returns tidied and text == tidied }
+
 pub fn parse(source: [u8]) -> Export {
+  claim if succeeds { is_read_from(result, source) }
+
   // Unknown fields are refused, since skipping a misspelled "warnings" would lose a warning.
   export = json.decode_strict<ExportJson>(source) catch e { fail Invalid { message: "{e}" } }
   if export.flows.is_empty() { fail Invalid { message: "there are no flows" } }
 
-  var positions = Map<Text, Size>()
-  for at, step in export.steps {
-    if positions.has(step.id) { fail invalid("step", step.id, "another step has this id") }
-    positions[step.id] = at
-  }
-
+  positions = positions_of(export.steps)
   var steps = List<Step>(), sources = List<Source>()
-  for step in export.steps {
-    next_ids = step.next_ids()
-    steps.push(Step { screen: step.screen(), next: next_ids.map(id => positions.get(try id)) })
+  for at, given in export.steps {
+    invariant steps.size == at and sources.size == at
+    invariant every earlier in 0..at {
+      is_step_of(steps[earlier], sources[earlier], export.steps[earlier], export.steps)
+    }
+
+    next_ids = given.next_ids()
+    step = Step { screen: given.screen(), next: next_ids.map(id => positions.get(try id)) }
     var title: Text? = none
-    if step.title is some(given) { title = step.tidied("its title", given) }
-    sources.push(Source { id: step.id, title, next_ids })
+    if given.title is some(text) { title = given.tidied("its title", text) }
+    step_source = Source { id: given.id, title, next_ids }
+    prove is_step_of(step, step_source, given, export.steps)
+    steps.push(step)
+    sources.push(step_source)
   }
 
   var starts = List<Size>(), flow_titles = List<Text>()
@@ -63,11 +124,28 @@ pub fn parse(source: [u8]) -> Export {
   Export { chart: Chart { steps, starts }, sources, flow_titles }
 }
 
+fn positions_of(steps: [StepJson]) -> Map<Text, Size> {
+  claim if succeeds {
+    (every at, step in steps { result.get(step.id) == at })
+      and every id, at in result { steps.get(at)?.id == id }
+  }
+
+  var positions = Map<Text, Size>()
+  for at, step in steps {
+    if positions.has(step.id) { fail invalid("step", step.id, "another step has this id") }
+    positions[step.id] = at
+  }
+
+  positions
+}
+
 fn invalid(noun: Str, name: Str, reason: Str) -> Invalid {
   Invalid { message: "{noun} {json.quote(name)}: {reason}" }
 }
 
 fn StepJson.next_ids(self) -> List<Text?> {
+  claim if succeeds { are_ways_of(result, self) }
+
   if @next is not none and @kind != :instruction {
     fail invalid("step", @id, "only an instruction may have a next step")
   }
@@ -85,6 +163,8 @@ fn StepJson.next_ids(self) -> List<Text?> {
 }
 
 fn StepJson.screen(self) -> Screen {
+  claim if succeeds { is_screen_of(result, self) }
+
   answers = @answers.map(answer => @tidied("an answer", answer.label))
   if Set.of(answers).size < answers.size {
     fail invalid("step", @id, "two answers have the same label")
@@ -95,6 +175,8 @@ fn StepJson.screen(self) -> Screen {
 }
 
 fn StepJson.tidied(self, subject: Str, text: Str) -> Text {
+  claim if succeeds { is_tidied(result, text) }
+
   tidy(text) catch fault { fail invalid("step", @id, "{subject} {fault.message}") }
 }
 

@@ -19,6 +19,7 @@ claim before save(folder, pages) {
     folder == options.folder.path() and any io.read(path, _) returned source {
       path == options.export_file.path()
         and export.parse(source) returns flows
+        and export.is_read_from(flows, source)
         and verify.are_faithful(pages, flows, Limits {
           max_steps: options.max_steps,
           max_depth: options.max_depth,
