@@ -1,0 +1,158 @@
+"""Runs the built program, and follows its articles beside the export as a person would.
+
+This shares nothing with the program's own check. The scripts that use it each read the files in
+their own way.
+"""
+import json
+import os
+import random
+import re
+import shutil
+import subprocess
+from dataclasses import dataclass, field
+
+
+@dataclass
+class Link:
+    verb: str
+    caption: str
+    file: str
+    anchor: str
+
+
+@dataclass
+class Paragraph:
+    """A step, a case, or a case with a step on its line. Texts are as the reader sees them."""
+
+    depth: int
+    label: str | None = None
+    answer: str | None = None
+    anchor: str | None = None
+    warnings: list = field(default_factory=list)
+    text: str | None = None
+    direction: str | Link | None = None
+    cases: list = field(default_factory=list)  # The positions of those that are right under it.
+
+
+class Article:
+    def __init__(self, title, paragraphs, redirect=None):
+        self.title, self.paragraphs, self.redirect = title, paragraphs, redirect
+        self.anchors = {paragraph.anchor: at for at, paragraph in enumerate(paragraphs)}
+        open_items = []
+        for at, paragraph in enumerate(paragraphs):
+            open_items[paragraph.depth :] = [paragraph]
+            if paragraph.answer:
+                open_items[paragraph.depth - 1].cases.append(at)
+
+
+def go_on(articles, name, at):
+    """Where the reader is after a paragraph: an article and a paragraph, or None at a dead end."""
+    paragraphs = articles[name].paragraphs
+    direction = paragraphs[at].direction
+    if direction is None:
+        assert paragraphs[at + 1].depth == paragraphs[at].depth and not paragraphs[at + 1].answer
+        return name, at + 1
+    return None if direction == "This guide goes no further" else click(articles, name, at, direction)
+
+
+def click(articles, name, at, link):
+    article = articles[link.file or name]
+    target = article.anchors[link.anchor] if link.anchor else 0
+    step = f"step {article.paragraphs[target].label}"
+    assert link.caption == (step if not link.file else f"{step} of {article.title}" if link.anchor else article.title)
+    assert link.verb == ("Go back to" if not link.file and target <= at else "Continue with"), link
+    return link.file or name, target
+
+
+def check_next_steps(titles_and_first_steps):
+    """Takes the articles that aren't a flow's, in the order written. No step here has a title."""
+    count = 0
+    for title, step in titles_and_first_steps:
+        if re.search(r" \(part \d+\)$", title):
+            continue
+        if step.get("warnings"):
+            count += 1
+            assert title == ("Next steps" if count == 1 else f"Next steps {count}"), title
+        else:
+            assert not title.startswith("Next steps"), title
+
+
+def check(read_folder, export, max_steps=20, max_depth=2, min_shared=4):
+    """`read_folder` returns the Article for each file name. So does this."""
+    with open("export.json", "w") as file:
+        json.dump(export, file)
+    shutil.rmtree("articles", ignore_errors=True)
+    options = [f"--max-steps={max_steps}", f"--max-depth={max_depth}", f"--min-shared={min_shared}"]
+    run = subprocess.run([os.environ["PROGRAM"], "export.json", "articles", *options], capture_output=True, text=True)
+    has_findings = re.search("^(unreachable|dead end):", run.stdout, re.MULTILINE) is not None
+    assert run.returncode == int(has_findings), run.stderr
+
+    articles = read_folder("articles")
+    for article in articles.values():
+        assert sum(1 for p in article.paragraphs if p.text) <= max_steps
+        assert all(p.depth <= max_depth for p in article.paragraphs)
+
+    steps = {step["id"]: step for step in export["steps"]}
+    names = {article.title: name for name, article in articles.items()}
+    pending = []
+    for flow in export["flows"]:
+        name = names[flow["title"]]
+        redirect = articles[name].redirect
+        pending.append((flow["start"], click(articles, name, 0, redirect) if redirect else (name, 0)))
+
+    seen = set()
+    while pending:
+        step_id, place = pair = pending.pop()
+        assert (place is None) == (step_id not in steps), pair
+        if place is None or pair in seen:
+            continue
+        seen.add(pair)
+        step, (name, at) = steps[step_id], place
+        paragraphs = articles[name].paragraphs
+        here = paragraphs[at]
+        assert here.text == step["text"], pair
+        assert here.warnings == step.get("warnings", []), pair
+        assert (here.direction == "Stop here") == (step["kind"] == "ending"), pair
+        answers = step.get("answers", [])
+        assert [paragraphs[case].answer for case in here.cases] == [a["label"] for a in answers]
+        for case, answer in zip(here.cases, answers):
+            pending.append((answer["next"], (name, case) if paragraphs[case].text else go_on(articles, name, case)))
+        if step["kind"] == "instruction":
+            pending.append((step["next"], go_on(articles, name, at)))
+
+    left_out = set(steps) - {step_id for step_id, _ in seen}
+    assert set(re.findall('^unreachable: .* "(.*)"$', run.stdout, re.MULTILINE)) == left_out
+
+    first_steps = {name: steps[step_id] for step_id, (name, at) in seen if at == 0}
+    written = re.findall("^wrote (.*)$", run.stdout, re.MULTILINE)
+    check_next_steps((articles[name].title, first_steps[name]) for name in written[len(export["flows"]) :])
+    return articles
+
+
+def make_export(ways, starts=(0,), words=lambda: ""):
+    """`ways` has the steps that each step leads to."""
+    steps = []
+    for at, targets in enumerate(ways):
+        step = {"id": str(at), "kind": "ending", "text": f"{words()}Step {at}"}
+        if len(targets) == 1:
+            step.update(kind="instruction", next=str(targets[0]))
+        elif targets:
+            answers = [{"label": f"{words()}Answer {way}", "next": str(to)} for way, to in enumerate(targets)]
+            step.update(kind="question", answers=answers)
+        if at % 3 == 1:
+            step["warnings"] = [f"{words()}Mind {at}", "Really"]
+        steps.append(step)
+    return {"flows": [{"title": f"Flow {n}", "start": str(start)} for n, start in enumerate(starts)], "steps": steps}
+
+
+def random_export(seed, words):
+    """A tangled export, and limits for it. `words` draws what a text starts with."""
+    rng = random.Random(seed)
+    size = rng.choice([8, 30, 150])
+
+    def target(at):
+        return rng.randrange(size + 1) if rng.random() < 0.1 else min(at + rng.choice([1, 1, 1, 2, 3, 9]), size - 1)
+
+    ways = [[target(at) for _ in range(rng.choice([0, 1, 1, 1, 1, 2, 2, 2, 4]))] for at in range(size - 1)] + [[]]
+    export = make_export(ways, [0, *rng.choices(range(size), k=rng.randrange(4))], lambda: words(rng))
+    return export, rng.choice([1, 4, 10, 20, 999]), rng.randint(1, 4), rng.choice([1, 2, 4, 12])
