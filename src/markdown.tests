@@ -64,6 +64,21 @@ test "a link names an article, or a step in one" {
   ]
 }
 
+// CommonMark ends a list item at a block that starts to the left of the item's own text.
+test "what's under a step lines up with its text, however wide its number is" {
+  (number, margin) = each((9, "   "), (10, "    "), (99, "    "), (100, "     "))
+  lead_in = List.filled_by(number - 1, at => "s{at + 1}>s{at + 2} ").join("")
+  var flowchart = sketch("{lead_in}s{number}?z z", starts: "s1").chart
+  for edit last in flowchart.steps[number - 1..] { last.screen.warnings = ["Hot."] }
+  var entries = List.filled_by(number, at => step(at))
+  entries.extend([case(number - 1, 0), step(number, depth: 1)])
+  [page] = write(flowchart, [Article { title: "T", start: 0, entries }]) else panic("one page")
+  expect page.text.ends_with(
+    "\n\n{number}. **Warning:** Hot.\\\n{margin}S{number}\n\n{margin}- **Yes:**\n\n"
+      + "{margin}  **{number}a.** **Warning:** Hot.\\\n{margin}  Z *Stop here.*\n"
+  )
+}
+
 test "letters go on after z" {
   expect [1, 26, 27, 52, 703].map(letters) == ["a", "z", "aa", "az", "aaa"]
 }
