@@ -104,10 +104,8 @@ pub fn parse(source: [u8]) -> Export {
     step = Step { screen: given.screen(), next: next_ids.map(id => positions.get(try id)) }
     var title: Text? = none
     if given.title is some(text) { title = given.tidied("its title", text) }
-    step_source = Source { id: given.id, title, next_ids }
-    prove is_step_of(step, step_source, given, export.steps)
     steps.push(step)
-    sources.push(step_source)
+    sources.push(Source { id: given.id, title, next_ids })
   }
 
   var starts = List<Size>(), flow_titles = List<Text>()

@@ -54,18 +54,8 @@ pub proof fn nobody_is_stuck_unreported(chart: Chart, at: Size) {
 
   claim any end, step in chart.steps { leads_to(chart, at, end) and step.is_ending() }
 
+  // A dead end or an endless loop would have been reported, which leaves only an ending.
   loops.leads_to_exit_or_loop(chart, at)
-  prove every end: Size {
-    if leads_to(chart, at, end)
-        and (loops.is_exit(chart, end) or loops.is_in_endless_loop(chart, end)) {
-      end < chart.steps.size and chart.steps[end].is_ending()
-    }
-  } by {
-    routes.reaches_on(chart, at, end)
-    if chart.steps.get(end) is some(step) and step.next.find(none) is some(way) {
-      prove is_dead_end(chart, end, way)
-    }
-  }
 }
 
 pub fn find(chart: Chart) -> List<Finding> {

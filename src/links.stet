@@ -72,8 +72,6 @@ fn find_targets(pages: [Page], documents: [Document]) -> Targets {
 
     targets.files[page.file] = page_at
     for at, paragraph in documents[page_at].paragraphs {
-      invariant targets.are_in(pages, documents)
-
       if paragraph.anchor is some(anchor) { targets.anchors[(page_at, anchor)] = at }
     }
   }

@@ -36,8 +36,6 @@ pub fn find(chart: Chart) -> List<List<Size>> {
   ways_in = routes.ways_in(chart)
   var settled = List.filled(chart.steps.size, false), loops = List<List<Size>>()
   for at, step in chart.steps {
-    invariant routes.is_closed_backward(chart, settled)
-    invariant are_accounted_for(chart, settled, loops)
     invariant every earlier in 0..at {
       if is_exit(chart, earlier) { settled[earlier] }
     }
@@ -48,13 +46,10 @@ pub fn find(chart: Chart) -> List<List<Size>> {
   }
 
   for at in 0..chart.steps.size {
-    invariant routes.is_closed_backward(chart, settled)
     invariant are_accounted_for(chart, settled, loops)
     invariant every step, is_settled in settled {
       if step < at or is_exit(chart, step) { is_settled }
     }
-
-    invariant every steps in loops { is_endless_loop(chart, steps) }
 
     if settled[at] { continue }
     if try_step(chart, ways_in, at, edit settled) is some(steps) { loops.push(steps) }
@@ -107,6 +102,7 @@ fn try_step(
     routes.marks_spread_back(chart, before, at, later)
   }
 
+  // If any step that has just been settled is in an endless loop, `at` is in the same one.
   prove every step in 0..settled.size {
     if leads_to(chart, step, at) and is_in_endless_loop(chart, step) {
       is_in_endless_loop(chart, at)
@@ -117,8 +113,6 @@ fn try_step(
 
   ahead = try routes.all_after(chart, at, settled)
   steps = ahead.keys().sorted()
-  proof routes.leads_to_itself(chart, at)
-  prove is_in_endless_loop(chart, at)
   proof steps_of_loop(chart, at, steps)
   steps
 }

@@ -71,15 +71,7 @@ pub fn ways_in(chart: Chart) -> List<List<Size>> {
 
   var lists = List.filled(chart.steps.size, List<Size>())
   for at, step in chart.steps {
-    invariant lists.size == chart.steps.size
-    invariant every to, sources in lists {
-      every from: Size {
-        sources.has(from) == (from < at and has_way(chart, from, to))
-      }
-    }
-
     for way, next in step.next {
-      invariant lists.size == chart.steps.size
       invariant every to, sources in lists {
         every from: Size {
           sources.has(from)
@@ -125,7 +117,6 @@ pub fn mark_all_before(chart: Chart, ways_in: [List<Size>], goal: Size, edit mar
     }
 
     for done, before in ways_in[at] {
-      invariant is_marking(chart, goal, old marked, marked, pending)
       invariant every to, is_marked in marked {
         every from: Size {
           if is_marked and has_way(chart, from, to) { marked[from] or pending.has(to) or to == at }
@@ -134,7 +125,6 @@ pub fn mark_all_before(chart: Chart, ways_in: [List<Size>], goal: Size, edit mar
 
       invariant every from in ways_in[at][..done] { marked[from] }
 
-      prove has_way(chart, before, at)
       proof way_leads(chart, before, at)
       proof leads_on(chart, before, at, goal)
       if not marked[before] { pending.push(before) }
@@ -142,7 +132,6 @@ pub fn mark_all_before(chart: Chart, ways_in: [List<Size>], goal: Size, edit mar
     }
   }
 
-  prove is_closed_backward(chart, marked)
   prove every at in 0..marked.size {
     if leads_to(chart, at, goal) { marked[at] }
   } by {

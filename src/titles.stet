@@ -67,9 +67,6 @@ pub fn check(pages: [Page], reading: Reading, export: Export, origins: [Size]) {
   if documents.size < export.flow_titles.size { fail BadTitle { reason: "a flow has no article" } }
   var earlier_titles = Map<Text, Size>()
   for at, document in documents {
-    invariant every earlier in 0..at { is_right(reading, earlier, export) }
-    invariant are_before(earlier_titles, documents, at)
-
     if export.flow_titles.get(at) is some(title) {
       if document.title != title {
         fail BadTitle { reason: "a flow's article doesn't have its title" }

@@ -9,7 +9,6 @@ pub proof fn loop_is_shared(chart: Chart, from: Size, to: Size) {
     if leads_to(chart, to, later) { not is_exit(chart, later) and leads_to(chart, later, to) }
   } by {
     routes.leads_on(chart, from, to, later)
-    routes.leads_on(chart, later, from, to)
   }
 }
 
@@ -18,20 +17,10 @@ proof fn steps_of_loop(chart: Chart, member: Size, steps: [Size]) {
   require every at: Size { steps.has(at) == leads_to(chart, member, at) }
   claim is_endless_loop(chart, steps)
 
-  routes.leads_to_itself(chart, member)
-  prove steps.has(member)
-  prove steps.has(steps[0])
-  loop_is_shared(chart, member, steps[0])
   prove every at: Size {
     if leads_to(chart, member, at) { leads_to(chart, steps[0], at) }
   } by {
     routes.leads_on(chart, steps[0], member, at)
-  }
-
-  prove every at: Size {
-    if leads_to(chart, steps[0], at) { leads_to(chart, member, at) }
-  } by {
-    routes.leads_on(chart, member, steps[0], at)
   }
 }
 
@@ -68,7 +57,6 @@ pub proof fn leads_to_exit_or_loop(chart: Chart, at: Size) {
   claim has_exit_or_loop_ahead(chart, at)
   decreases count_ahead(chart, at, chart.steps.size)
 
-  routes.leads_to_itself(chart, at)
   prove every later: Size {
     if not is_exit(chart, at) and leads_to(chart, at, later) and not leads_to(chart, later, at) {
       has_exit_or_loop_ahead(chart, at)

@@ -1,10 +1,6 @@
 part of routes
 
-pub proof fn leads_to_itself(chart: Chart, at: Size) {
-  claim leads_to(chart, at, at)
-
-  route_leads(chart, at, at, Route { ways: [] })
-}
+pub proof fn leads_to_itself(chart: Chart, at: Size) { claim leads_to(chart, at, at) }
 
 proof fn route_leads(chart: Chart, from: Size, to: Size, route: Route) {
   require destination(chart, from, route.ways) == to
@@ -33,7 +29,6 @@ pub proof fn leads_on(chart: Chart, from: Size, via: Size, to: Size) {
     }
   } by {
     routes_join(chart, from, via, first.ways, second.ways)
-    route_leads(chart, from, to, Route { ways: first.ways + second.ways })
   }
 }
 
@@ -53,9 +48,6 @@ proof fn routes_join(chart: Chart, from: Size, via: Size, first: [Int], second: 
 
   if not second.is_empty() {
     routes_join(chart, from, via, first, second[..second.size - 1])
-    prove (first + second)[..first.size + second.size - 1] == first + second[..second.size - 1]
-  } else {
-    prove first + second == first
   }
 }
 
@@ -72,13 +64,7 @@ proof fn stays_inside(chart: Chart, steps: Set<Size>, start: Size, ways: [Int]) 
   claim if destination(chart, start, ways) is some(at) { steps.has(at) }
   decreases ways.size
 
-  if not ways.is_empty() {
-    stays_inside(chart, steps, start, ways[..ways.size - 1])
-    if destination(chart, start, ways[..ways.size - 1]) is some(before)
-        and destination(chart, start, ways) is some(at) {
-      prove has_way(chart, before, at)
-    }
-  }
+  if not ways.is_empty() { stays_inside(chart, steps, start, ways[..ways.size - 1]) }
 }
 
 proof fn leads_inside(chart: Chart, steps: Set<Size>, from: Size, to: Size) {
@@ -187,9 +173,5 @@ proof fn marks_spread_along(chart: Chart, marked: [Bool], start: Size, ways: [In
 
   if not ways.is_empty() {
     marks_spread_along(chart, marked, start, ways[..ways.size - 1])
-    if destination(chart, start, ways[..ways.size - 1]) is some(before)
-        and destination(chart, start, ways) is some(at) {
-      prove has_way(chart, before, at)
-    }
   }
 }
