@@ -163,6 +163,7 @@ const digits = ascii_set("0123456789")
 pub fn escape(text: Str) -> Text {
   number_end = text.skip(0, digits)
   var escaped = List<u8>()
+  escaped.reserve(text.size)
   for at, byte in text.bytes {
     is_special = markup.has(byte)
       or (at == 0 and block_markers.has(byte))

@@ -144,6 +144,8 @@ fn parse_link(edit input: Scanner) -> Link {
 
 const inline_markup = ascii_set("\n\\`*_[]<#|~$")
 
+const marks = ascii_set_where(c => c == '&' or inline_markup.has(c))
+
 const url_markup =
   ascii_set_where(c => c is not 'a'..='z' | 'A'..='Z' | '0'..='9' | '-' | '.' | '#')
 
@@ -156,7 +158,10 @@ fn parse_text(edit input: Scanner) -> Text {
     fail input.error("this could start a list, a quote or a heading")
   }
 
-  var text = ""
+  // Most of a text comes before its first mark, and is taken all at once.
+  plain = input.rest[..input.rest.find_in(marks) else input.rest.size].trim_suffix(" ")
+  expect_text(edit input, plain)
+  var text = copy plain
   while input.peek_byte() is some(byte) and not input.rest.starts_with(" *") {
     if input.eat("<br>") {
       text.push('\n')
