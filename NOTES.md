@@ -1,11 +1,16 @@
 # Notes
 
 ## Open questions
-None.
+- Should two articles be allowed to have the same title? Today they may, as when two flows do, or a
+  shared stretch starts with a sentence that's also a flow's title. Links still lead to the right one,
+  but a reader who picks by title can't tell them apart.
+- Does the help center give headings ids of their own? CommonMark doesn't, and the tool assumes not. If
+  it does, an article titled "Step 2" would get the id `step-2`, and links to its step 2 would land on
+  the heading.
 
 ## Rules that must always hold
 1. Whatever I answer, the articles lead me through the same instructions, in the same order, as the
-   troubleshooter did.
+   troubleshooter did. I start at the article that has my flow's title.
 2. Every step reference and article link takes me to the step or the article that it names.
 3. I never get to a step without reading its warnings first, however I got there. Words taken from a
    step that has warnings never show ahead of them or away from them, whether in a heading, a link or
