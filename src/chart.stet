@@ -15,6 +15,15 @@ pub data Chart { steps: List<Step>, starts: List<Size> }
 
 pub fn Chart.successors(self, at: Size) -> List<Size> { @steps[at].next.filter_map(next => next) }
 
+// Whether every start and every way on, other than a dead end, is one of the chart's steps.
+pub spec fn Chart.is_whole(self) -> Bool {
+  (every start in @starts { start < @steps.size }) and every step in @steps {
+    every next in step.next {
+      if next is some(to) { to < @steps.size }
+    }
+  }
+}
+
 pub spec type Sight = screen(Screen) | dead_end
 
 // What a reader sees, in order, if they start at `at` and take each of these ways in turn. The walk

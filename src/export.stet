@@ -86,7 +86,7 @@ spec fn is_position_of(position: Size?, id: Text?, all: [StepJson]) -> Bool {
 spec fn is_tidied(text: Str, given: Str) -> Bool { tidy(given) returns tidied and text == tidied }
 
 pub fn parse(source: [u8]) -> Export {
-  claim if succeeds { is_read_from(result, source) }
+  claim if succeeds { is_read_from(result, source) and result.chart.is_whole() }
 
   // Unknown fields are refused, since skipping a misspelled "warnings" would lose a warning.
   export = json.decode_strict<ExportJson>(source) catch e { fail Invalid { message: "{e}" } }

@@ -48,11 +48,10 @@ spec fn Finding.is_true_of(self, chart: Chart) -> Bool {
 // answers still take them to an ending.
 pub proof fn nobody_is_stuck_unreported(chart: Chart, at: Size) {
   require are_exact([], chart), is_reachable(chart, at)
-  require every step: Size {
-    if is_reachable(chart, step) { step < chart.steps.size }
-  }
-
+  require chart.is_whole()
   claim any end, step in chart.steps { leads_to(chart, at, end) and step.is_ending() }
+
+  routes.stays_in_chart(chart)
 
   // A dead end or an endless loop would have been reported, which leaves only an ending.
   loops.leads_to_exit_or_loop(chart, at)
