@@ -51,8 +51,6 @@ pub proof fn nobody_is_stuck_unreported(chart: Chart, at: Size) {
   require chart.is_whole()
   claim any end, step in chart.steps { leads_to(chart, at, end) and step.is_ending() }
 
-  routes.stays_in_chart(chart)
-
   // A dead end or an endless loop would have been reported, which leaves only an ending.
   loops.leads_to_exit_or_loop(chart, at)
 }

@@ -108,7 +108,7 @@ fn try_step(
       is_in_endless_loop(chart, at)
     }
   } by {
-    loop_is_shared(chart, step, at)
+    loop_is_shared(chart, step, at)  // since that step leads to it
   }
 
   ahead = try routes.all_after(chart, at, settled)

@@ -41,13 +41,6 @@ pub proof fn reaches_on(chart: Chart, from: Size, to: Size) {
   }
 }
 
-pub proof fn stays_in_chart(chart: Chart) {
-  require chart.is_whole()
-  claim every at: Size {
-    if is_reachable(chart, at) { at < chart.steps.size }
-  }
-}
-
 proof fn routes_join(chart: Chart, from: Size, via: Size, first: [Int], second: [Int]) {
   require destination(chart, from, first) == via
   claim destination(chart, from, first + second) == destination(chart, via, second)
