@@ -64,6 +64,8 @@ data Label { number: Int, letters: Text = "" }
 
 // After z comes aa.
 fn letters_after(letters: Str) -> Text {
+  require letters.is_ascii()
+
   last = letters.bytes.last() else return "a"
   front = letters[..letters.size - 1]
   if last == 'z' { letters_after(front) + "a" } else { "{front}{Char(last + 1)}" }
