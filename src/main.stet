@@ -93,6 +93,11 @@ fn report(pages: [Page], found: [Finding], flows: Export) {
 
   claim never uses Console except [Console.print]
 
+  // A print only fills a buffer. It doesn't succeed until every line is known to have got out.
+  claim if succeeds {
+    after Console.print returned _ { Stdout.flush returned :done }
+  }
+
   for page in pages { Console.print("wrote {page.file}") }
   for finding in found {
     Console.print(printf.replace_control_chars(finding.describe(flows)))
