@@ -45,6 +45,7 @@ table Trouble | exit_code: u8 {
   bad_export  | 2
   not_saved   | 3
   bug         | 4
+  not_printed | 5
 }
 
 data Failure { trouble: Trouble, message: Text }
@@ -93,7 +94,7 @@ fn report(pages: [Page], found: [Finding], flows: Export) {
 
   claim never uses Console except [Console.print]
 
-  // A print only fills a buffer. It doesn't succeed until every line is known to have got out.
+  // A print only fills a buffer, so the report doesn't succeed until that has been written out.
   claim if succeeds {
     after Console.print returned _ { Stdout.flush returned :done }
   }
@@ -101,6 +102,11 @@ fn report(pages: [Page], found: [Finding], flows: Export) {
   for page in pages { Console.print("wrote {page.file}") }
   for finding in found {
     Console.print(printf.replace_control_chars(finding.describe(flows)))
+  }
+
+  if Stdout.flush() is :failed(reason) {
+    message = "the articles were saved, but the report couldn't be printed: {reason}"
+    fail Failure { trouble: :not_printed, message }
   }
 }
 
@@ -125,7 +131,10 @@ fn run(options: Options) -> u8 {
     }
   }
 
-  claim if fails { report never called and not save returned _ }
+  // Once the articles are saved, only the report can fail.
+  claim if fails {
+    report failed _ or (report never called and not save returned _)
+  }
 
   flows = read_export(options.export_file)
   limits = Limits { max_steps: options.max_steps, max_depth: options.max_depth }
