@@ -159,6 +159,16 @@ test "a step's own title is used, even if it has warnings" with scenarios {
   })
 }
 
+test "a byte-order mark that was pasted in with a text doesn't stop the run" with scenarios {
+  with_tool(() => {
+    pasted = phone
+      .replace("Tap Settings > Reset > Erase everything.", `\ufeff\r\nOpen Settings.`)
+      .replace(`"This deletes your photos. Back them up first."`, "")
+
+    expect saved_names(pasted) == ["phone-is-slow", "phone-freezes", "open-settings"]
+  })
+}
+
 test "a first step without warnings names its article, whatever comes next" with scenarios {
   with_tool(() => {
     warnings = `["This deletes your photos. Back them up first."]`
