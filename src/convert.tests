@@ -1,5 +1,7 @@
+import json
 import random
 import ./chart { Screen }
+import ./export
 import ./paragraphs { Document }
 import ./samples { DrawnStep, from_drawn, sketch }
 
@@ -106,6 +108,51 @@ test "no title or text makes the check refuse good articles" (
   }
 
   expect convert(flows, Limits { max_steps, max_depth: 2 }, min_shared: 1) succeeds
+}
+
+// What a text can be trimmed or cut at, or that shows as nothing.
+const odd_pieces: List<Text> = [
+  "a",
+  "1",
+  " ",
+  "\t",
+  "\n",
+  "\r\n",
+  "\u{a0}",
+  "\u{2028}",
+  "\u{200b}",
+  "\u{feff}",
+  "\u{301}",
+  ".",
+  "?",
+  "。",
+]
+
+// With --min-shared 1, the text is also cut down to the title of the shared step's article.
+fn expect_converts_unless_blank(text: Str) {
+  source = `{"flows": [{"title": TEXT, "start": "a"}, {"title": "B", "start": "b"}], "steps": [`
+    + `{"id": "a", "kind": "instruction", "text": TEXT, "warnings": [TEXT], "next": "z"},`
+    + `{"id": "b", "kind": "question", "text": "B", "answers": [{"label": TEXT, "next": "z"}]},`
+    + `{"id": "z", "kind": "ending", "text": TEXT}]}`
+
+  flows = export.parse(source.replace("TEXT", json.quote(text))) catch e {
+    expect e.message.ends_with("is blank") and text.chars.all(c => c.is_space() or c == '\u{feff}')
+    return
+  }
+
+  expect convert(flows, Limits { max_steps: 20, max_depth: 2 }, min_shared: 1) succeeds
+}
+
+test "every text of three odd pieces converts, unless it's blank" {
+  for first in odd_pieces {
+    for second in odd_pieces {
+      for third in odd_pieces { expect_converts_unless_blank(first + second + third) }
+    }
+  }
+}
+
+test "any longer text of odd pieces converts, unless it's blank" (picks: List<u8>) {
+  expect_converts_unless_blank(picks.map(pick => odd_pieces[Int(pick) % odd_pieces.size]).join(""))
 }
 
 // A page's file name, and all of its text but the steps themselves, which `convert` has checked.
