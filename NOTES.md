@@ -23,7 +23,7 @@
 - An export is refused if it has an unknown field, no flows, two steps with one id, a question with two
   answers alike, a flow whose start is missing, a blank text or a control character other than a tab
   or a line break.
-- A text keeps its line breaks, and loses the space around each line.
+- A text keeps its line breaks, and loses the space and any byte-order marks around each line.
 - A dead end is an instruction or an answer with no next step or a missing one, a question with no
   answers, or a loop with no way out. A loop is written as it is, and the others end in "This guide
   goes no further." An unreachable step is left out, and its own dead ends aren't reported.

@@ -185,9 +185,14 @@ table TextFault | message: Str {
 
 const allowed_controls = ascii_set("\n\t")
 
+// A byte-order mark comes along with a text that's pasted from a file.
+fn trim(text: Str) -> Str {
+  unicode.trim_where(text, c => c.is_space() or c == '\u{feff}')
+}
+
 // Drops the space around a text and around each of its lines, which Markdown wouldn't show.
 fn tidy(text: Str) -> Text {
-  tidied = unicode.trim(text).lines().map(line => unicode.trim(line)).join("\n")
+  tidied = trim(text).lines().map(line => trim(line)).join("\n")
   if tidied.is_empty() { fail TextFault.blank }
   if tidied.split_in(allowed_controls).any(piece => piece.has_controls()) { fail TextFault.control }
 
