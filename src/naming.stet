@@ -8,10 +8,37 @@ const max_title_characters = 60
 // Makes a title from the first sentence of a step's text, for when the export gives none.
 pub fn title_from(text: Str) -> Text {
   line = text.cut('\n').0
-  sentence = unicode.trim(line.cut_text(". ").0.trim_suffix("."))
+  sentence = unicode.split_suffix_where(first_sentence(line), c => c == '.' or c.is_space()).0
   if sentence.is_empty() { return line }
   start = unicode.first_graphemes(sentence, max_title_characters)
   if start == sentence { sentence } else { start.cut_last(' ').0 + "…" }
+}
+
+// A sentence has a letter in it, so the "1." of a list doesn't end one.
+fn first_sentence(line: Str) -> Str {
+  var has_letter = false
+  for (at, c) in unicode.char_indices(line) {
+    if unicode.is_letter(c) { has_letter = true }
+    if not has_letter or c is not '.' | '?' | '!' | '؟' | '।' | '。' | '？' | '！' { continue }
+    (closers, rest) = unicode.split_prefix_where(line[at + c.utf8_size()..], is_closer)
+    (gap, next) = unicode.split_prefix_where(rest, after => after.is_space())
+
+    // Chinese and Japanese have no space between sentences.
+    is_set_off = not gap.is_empty() or (closers.is_empty() and c is '。' | '？' | '！')
+    if is_set_off and not starts_with_small_word(next) { return line[..line.size - rest.size] }
+  }
+
+  line
+}
+
+fn is_closer(c: Char) -> Bool {
+  c is '"' | '\'' or unicode.category(c) is :close_punctuation | :final_punctuation
+}
+
+// Such a word carries a sentence on, as after "e.g.", but one like "macOS" may start the next.
+fn starts_with_small_word(text: Str) -> Bool {
+  word = unicode.split_prefix_where(text, c => unicode.is_letter(c)).0
+  not word.is_empty() and word.chars.all(c => unicode.is_lower(c))
 }
 
 // Returns a different name for each title. Of titles that are alike, the first gets the plain name.
