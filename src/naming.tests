@@ -35,3 +35,7 @@ test "whatever sentence comes next, the first is the title" {
 }
 
 expect title_from("電源を切ります。次に抜きます。") == "電源を切ります。"
+
+test "a file name keeps its title's vowel signs" {
+  expect file_names(["प्रिंटर चालू करें", "รีสตาร์ทเครื่อง"]) == ["प्रिंटर-चालू-करें.md", "รีสตาร์ทเครื่อง.md"]
+}
