@@ -63,9 +63,20 @@ pub fn file_names(titles: [Text]) -> List<Text> {
 // Case and composition are folded, so that names also differ on a disk that ignores those.
 fn slug(title: Str) -> Text {
   folded = unicode.nfc(unicode.fold_full(unicode.nfkc(title))).replace("'", "").replace("’", "")
-  words = unicode.split_where(folded, c => not (unicode.is_letter(c) or unicode.is_digit(c)))
+  words = unicode
+    .split_where(folded, c => not (starts_word(c) or is_visible_mark(c)))
+    .map(word => unicode.split_prefix_where(word, c => not starts_word(c)).1)
+
   joined = words.filter(word => not word.is_empty()).join("-")
   if joined.is_empty() { "article" } else { joined.first_bytes(max_slug_bytes).trim_chars("-") }
+}
+
+fn starts_word(c: Char) -> Bool { unicode.is_letter(c) or unicode.is_digit(c) }
+
+// An accent or a vowel sign, which is part of the word that it's on.
+fn is_visible_mark(c: Char) -> Bool {
+  unicode.category(c) is :nonspacing_mark | :spacing_mark | :enclosing_mark
+    and not unicode.is_default_ignorable(c)
 }
 
 expect title_from("Call us. We're open all day.") == "Call us"
