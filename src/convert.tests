@@ -39,6 +39,12 @@ test "a short shared ending is repeated, with its warning" {
   ]
 }
 
+test "a short shared ending is repeated, even if two answers lead to the rest of it" {
+  flows = sketch("a>x b>x x?y,y y>z z", starts: "a b")
+  pages = convert(flows, Limits { max_steps: 20, max_depth: 2 }, min_shared: 4)
+  expect pages.map(page => page.file) == ["flow-a.md", "flow-b.md"]
+}
+
 test "a flow that's called Next steps keeps its title and its file, and isn't counted" {
   var flows = sketch("a>x b>x x>y y>z z", starts: "a b")
   flows.flow_titles[0] = "Next steps"
