@@ -1,4 +1,5 @@
-import ./samples { sketch }
+import ./repeats { Separated }
+import ./samples { DrawnStep, from_drawn, sketch }
 
 fn heads(steps: Str, starts: Str = "a", max_steps: Int = 20) -> Text {
   flows = sketch(steps, starts)
@@ -46,4 +47,46 @@ test "a short ending isn't an article, even if flows share it" {
 
 test "a shared ending may finish with a step that others use too" {
   expect heads("a?b,c b?d,w c?z,w d>z w>x x>y y>z z") == "a w"
+}
+
+// How many steps the article has from this one on.
+fn written_size(written: Separated, from: Size) -> Size {
+  graph.reachable([from], at => {
+    written.chart.successors(at).filter(next => not written.heads.has(next))
+  }).size
+}
+
+type MinShared = Int where 1 <= it <= 12
+
+// There are no loops here and there's room for every branch, so only length makes an article.
+test "no shared article is shorter than --min-shared, and nothing so long is repeated" (
+  drawn: List<DrawnStep>,
+  min_shared: MinShared,
+) {
+  var flowchart = from_drawn(drawn.first_items(30)).chart
+  for at, edit step in flowchart.steps {
+    for edit next in step.next {
+      if next is some(to) and to <= at { next = at + 1 }
+    }
+  }
+
+  // Two more flows share all that comes after the first step.
+  for _ in 0..2 {
+    flowchart.starts.push(flowchart.steps.size)
+    flowchart.steps.push(flowchart.steps[0])
+  }
+
+  chosen = choose_heads(flowchart, Limits { max_steps: 1000, max_depth: 2 }, min_shared)
+  written = repeats.separate(flowchart, chosen)
+  for at, origin in written.origins {
+    if written.heads.has(at) and not flowchart.starts.has(origin) {
+      expect written_size(written, at) >= min_shared
+    }
+
+    // An answer repeats an ending step whatever the limit.
+    is_repeated = written.origins.count(other => other == origin) > 1
+    if is_repeated and not flowchart.steps[origin].is_ending() {
+      expect written_size(written, at) < min_shared
+    }
+  }
 }
