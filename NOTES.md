@@ -35,8 +35,9 @@
 - Steps that flows share become an article. So does a stretch of `--min-shared` steps or more that
   branches of one flow share, if nobody comes back from it, and either it's an ending that some readers
   never get to or the branches before it fill an article. Otherwise the numbering goes on there.
-- A shorter ending without a loop is repeated in each article that needs it. An answer that leads
-  straight to an `ending` step repeats it, unless that step starts an article.
+- A shorter ending without a loop is repeated in each article that needs it. Its steps are counted as
+  they'd be written there, up to any links to other articles. An answer that leads straight to an
+  `ending` step repeats it, unless that step starts an article.
 - If a question's branches don't fit in one article, the longest stays, and each other one that has over
   five steps and that nobody comes back from becomes an article.
 - What's still too long is cut between numbered steps into "Title", "Title (part 2)" and so on.

@@ -10,8 +10,8 @@ data Stretch {
   size: Size = 1,             // This leaves out what has been moved to other articles.
   has_meeting: Bool = false,  // Whether branches meet later in it, other than at a last step.
 
-  // How many steps are left from its first one, counted once for each way to them. It's none if
-  // they have a loop, or are too many to repeat.
+  // A bound on how many steps an article would have from its first one on. It's none if they have
+  // a loop, or are too many to repeat.
   short_size: Int? = none,
 
   // The nearest step that dominates all that it leads to, apart from other articles and short
@@ -25,6 +25,7 @@ type Divider {
   shape: read Shape,
   limits: Limits,
   min_shared: Count,
+  most_steps: Int,  // No article has more, since a step is written at most once for each way to it.
   stretches: List<Stretch>,
   heads: Set<Size>,
 }
@@ -34,7 +35,17 @@ type Divider {
 pub fn choose_heads(chart: Chart, limits: Limits, min_shared: Count) -> Set<Size> {
   shape = Shape(chart)
   stretches = List.filled(chart.steps.size, Stretch {})
-  var divider = Divider { chart, shape, limits, min_shared, stretches, heads: Set.of(chart.starts) }
+  most_steps = 1 + chart.steps.sum(step => step.next.size)
+  var divider = Divider {
+    chart,
+    shape,
+    limits,
+    min_shared,
+    most_steps,
+    stretches,
+    heads: Set.of(chart.starts),
+  }
+
   dominated = count_dominated(chart, shape)
   inevitable = post_dominators(chart)
   for step in reverse shape.order {
@@ -93,21 +104,33 @@ fn Divider.is_short(self, step: Size) -> Bool { @stretches[step].short_size is n
 
 // A step that a loop goes back to hasn't been measured yet, so it counts as long.
 fn Divider.short_size(self, step: Size) -> Int? {
-  var size = 1
-  for next in @chart.steps[step].next {
-    if next is some(target) and not @heads.has(target) {
-      size = try size.checked_add(try @stretches[target].short_size)
-    }
-  }
+  var sum = 1
+  for target in @kept_successors(step) { sum += try @stretches[target].short_size }
 
+  // The sum counts twice what two branches share, but usually it's small enough to spare a search.
+  var size = min(sum, @most_steps)
+  if size >= @min_shared { size = @count_from(step) }
   if size < @min_shared { size } else { none }
+}
+
+fn Divider.kept_successors(self, step: Size) -> List<Size> {
+  @chart.successors(step).filter(target => not @heads.has(target))
+}
+
+// How many steps an article would have from this one on.
+fn Divider.count_from(self, first: Size) -> Int {
+  steps = graph.reachable([first], step => {
+    @kept_successors(step).filter(target => not @chart.is_reply(step, target))
+  })
+
+  steps.keys()
+    .sum(step => 1 + @kept_successors(step).count(target => @chart.is_reply(step, target)))
 }
 
 fn Divider.measure(self, step: Size) -> Stretch {
   var stretch = Stretch { short_size: @short_size(step), scope: @shape.rank(step) }
-  for next in @chart.steps[step].next {
-    target = next else continue
-    if not @heads.has(target) and not @is_short(target) {
+  for target in @kept_successors(step) {
+    if not @is_short(target) {
       stretch.scope = min(stretch.scope, @shape.scope_of(step, target))
     }
   }

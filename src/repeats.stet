@@ -18,7 +18,7 @@ pub fn separate(chart: Chart, heads: Set<Size>) -> Separated {
       next_of[at] = step.next.map(next => {
         target = try next
         if head_copies.get(target) is some(head) { return head }
-        is_reply = step.is_question() and chart.steps[target].is_ending()
+        is_reply = chart.is_reply(origins[at], target)
         if not is_reply and copies.get(target) is some(earlier) { return earlier }
         added = origins.size
         origins.push(target)

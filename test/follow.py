@@ -76,3 +76,6 @@ LARGE = {
 for shape, (ways, starts) in LARGE.items():
     print(shape)
     check(read_folder, make_export(ways, starts))
+
+print("branches that keep rejoining, with a --min-shared that nothing reaches")
+check(read_folder, make_export([[at + 1, at + 1] for at in range(N)] + [[]]), min_shared=10**9)
