@@ -1,12 +1,22 @@
 # Notes
 
 ## Open questions
-- Should two articles be allowed to have the same title? Today they may, as when two flows do, or a
-  shared stretch starts with a sentence that's also a flow's title. Links still lead to the right one,
-  but a reader who picks by title can't tell them apart.
-- Does the help center give headings ids of their own? CommonMark doesn't, and the tool assumes not. If
-  it does, an article titled "Step 2" would get the id `step-2`, and links to its step 2 would land on
-  the heading.
+- Should two articles be allowed to have the same title? Today they may, which can break rule 1. If the
+  flow "Restart the router" leads to a shared stretch that starts "Restart the router.", both articles
+  have that title, and a reader who picks the second skips the flow's first steps. Links still lead to
+  the right one. The alternatives are to number the later title or to report the pair, and either
+  changes the naming or the report that the owner set.
+- Does the help center give headings ids of their own? CommonMark doesn't, and the tool assumes not.
+  Some renderers do, such as rustdoc's. There an article titled "Step 2" has the id `step-2` twice, and
+  links to its step 2 land on the heading, above step 1. The alternative is to spell every anchor in a
+  way that no heading can.
+- Should a question's answers count toward the length of a shared ending? Today only steps do. So a
+  menu that every flow ends in, with an answer for each flow, is one step and is repeated in them all.
+  With 2,000 flows, an export of 0.3 MB makes 200 MB of articles. The alternative is to give a question
+  with many answers an article of its own.
+- Should texts be refused for how they look? Today a warning that's only a zero-width space isn't blank,
+  and two answers that differ only in doubled spaces, or in how an accent is encoded, aren't alike.
+  The alternative is to refuse those exports too.
 
 ## Rules that must always hold
 1. Whatever I answer, the articles lead me through the same instructions, in the same order, as the
@@ -34,7 +44,8 @@
   more than one step is its main line, and isn't indented unless other branches meet after it.
 - Steps that flows share become an article. So does a stretch of `--min-shared` steps or more that
   branches of one flow share, if nobody comes back from it, and either it's an ending that some readers
-  never get to or the branches before it fill an article. Otherwise the numbering goes on there.
+  never get to or the branches before it fill an article. Otherwise the numbering goes on there. It
+  doesn't count as an ending if branches meet again in it, other than at an `ending` step.
 - A shorter ending without a loop is repeated in each article that needs it. Its steps are counted as
   they'd be written there, up to any links to other articles. An answer that leads straight to an
   `ending` step repeats it, unless that step starts an article.
@@ -50,3 +61,8 @@
   title it loses its period, and if it has over 60 characters it's cut at a space and ends in "…".
 - A file is named after its title, with -2, -3 and so on if that's taken. Flows get their names first.
 - If two flows start at the same step, the second's article is just a link to the first's.
+- An empty folder is replaced by the new one, so it loses its group and access list, and it can't be
+  named as `.` or by a symbolic link. A run that's killed may leave `.partial-tree-of-FOLDER` beside
+  it, which the next run removes.
+- If whatever reads the report stops early, as `head` does, the run ends quietly with 141. The articles
+  have been saved by then.
