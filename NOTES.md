@@ -56,9 +56,10 @@
   an untitled first step has warnings, the article is "Next steps", the second such is "Next steps 2",
   and so on in the order of the "wrote" lines. Later parts aren't counted, and nor is an article that's
   called "Next steps" for any other reason, so two articles may have that title.
-- A first sentence ends with its line, or at a period, a question mark or an exclamation mark that's
-  followed by a space and then anything but a lowercase word. So "Call Dr. Lee" gives "Call Dr". As a
-  title it loses its period, and if it has over 60 characters it's cut at a space and ends in "…".
+- A first sentence ends with its line, or at a full stop, a question mark or an exclamation mark that's
+  followed by a space (none is needed in Chinese or Japanese) and not by a lowercase word. A leading
+  "1." doesn't end it, but "Call Dr. Lee" gives "Call Dr". As a title it loses its period, and if it has
+  over 60 characters it's cut at a space and ends in "…".
 - A file is named after its title, with -2, -3 and so on if that's taken. Flows get their names first.
 - If two flows start at the same step, the second's article is just a link to the first's.
 - An empty folder is replaced by the new one, so it loses its group and access list, and it can't be
