@@ -258,3 +258,25 @@ test "a moved branch isn't named after a step that has warnings" with scenarios 
     expect saved_names(disk, "--max-steps 10") == ["disk-errors", "next-steps"]
   })
 }
+
+// Returns what's said about an export that has to be refused.
+fn refusal(export_text: Str) -> Text {
+  write_file("export.json", export_text)
+  ran = run_command("export.json out")
+  expect ran.exit_code == 2 and ran.stdout.is_empty()
+  ran.stderr.trim_prefix("unflow: export.json: ").trim_suffix("\n")
+}
+
+test "a warning that's only a zero-width space is blank" with scenarios {
+  with_tool(() => {
+    dark = """
+      \{"flows": [\{"title": "The lamp is dark", "start": "bulb"}], "steps": [
+        \{"id": "bulb", "kind": "instruction", "text": "Change the bulb.", "next": "ok",
+         "warnings": ["\\u200b"]},
+        \{"id": "ok", "kind": "ending", "text": "The lamp is fixed."}
+      ]}
+      """
+
+    expect refusal(dark) == `step "bulb": a warning is blank`
+  })
+}
