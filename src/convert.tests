@@ -1,5 +1,6 @@
 import json
 import random
+import unicode
 import ./chart { Screen }
 import ./export
 import ./paragraphs { Document }
@@ -141,11 +142,13 @@ fn expect_converts_unless_blank(text: Str) {
     + `{"id": "b", "kind": "question", "text": "B", "answers": [{"label": TEXT, "next": "z"}]},`
     + `{"id": "z", "kind": "ending", "text": TEXT}]}`
 
+  is_blank = text.chars.all(c => c.is_space() or unicode.is_default_ignorable(c))
   flows = export.parse(source.replace("TEXT", json.quote(text))) catch e {
-    expect e.message.ends_with("is blank") and text.chars.all(c => c.is_space() or c == '\u{feff}')
+    expect e.message.ends_with("is blank") and is_blank
     return
   }
 
+  expect not is_blank
   expect convert(flows, Limits { max_steps: 20, max_depth: 2 }, min_shared: 1) succeeds
 }
 

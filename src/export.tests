@@ -64,3 +64,39 @@ test "an export needs a flow, and a flow needs its start" {
   expect parse(`{"flows": [], "steps": []}`) fails Invalid { message: "there are no flows" }
   expect refusal("") == `flow "Fix it": its start, "a", isn't a step`
 }
+
+// An export that has a text in one of its places, and how that place is named in a refusal.
+table Place  | marker: Str | subject: Str {
+  flow_title | "Flow"      | "its title"
+  step_title | "Title"     | "its title"
+  text       | "Text"      | "its text"
+  warning    | "Warning"   | "a warning"
+  label      | "Label"     | "an answer"
+}
+
+fn Place.parse_with(self, text: Str) -> Export {
+  source = `{"flows": [{"title": "Flow", "start": "a"}], "steps": [{"id": "a", "kind": "question",`
+    + `"title": "Title", "text": "Text", "warnings": ["Warning"], "answers": [{"label": "Label"}]}]}`
+
+  parse(source.replace(json.quote(@marker), json.quote(text)))
+}
+
+test "whatever shows as nothing is blank, wherever it is, and nothing that has a letter is" {
+  place = each(Place.all)
+  for code in 0..0x110000 {
+    c = Char.of(u32(code)) else continue
+    if not c.is_space() and not unicode.is_default_ignorable(c) { continue }
+    for text in ["{c}", "\u{200d} {c}\n\u{ad}"] {
+      refused = {
+        _ = place.parse_with(text)
+        "accepted"
+      } catch e {
+        e.message
+      }
+
+      expect refused.ends_with("{place.subject} is blank")
+    }
+
+    expect place.parse_with("{c}a{c}") succeeds
+  }
+}
