@@ -2,6 +2,7 @@
 import json { Json }
 import unicode
 import ./chart { Chart, Screen, Step }
+import ./likeness
 
 // What the export says about a step that a reader doesn't see. `next_ids` has the id that each way
 // on names, whether or not there's such a step.
@@ -193,7 +194,7 @@ fn trim(text: Str) -> Str {
 // Drops the space around a text and around each of its lines, which Markdown wouldn't show.
 fn tidy(text: Str) -> Text {
   tidied = trim(text).lines().map(line => trim(line)).join("\n")
-  if tidied.is_empty() { fail TextFault.blank }
+  if likeness.is_blank(tidied) { fail TextFault.blank }
   if tidied.split_in(allowed_controls).any(piece => piece.has_controls()) { fail TextFault.control }
 
   tidied
