@@ -280,3 +280,18 @@ test "a warning that's only a zero-width space is blank" with scenarios {
     expect refusal(dark) == `step "bulb": a warning is blank`
   })
 }
+
+test "two answers that show as one case are refused" with scenarios {
+  with_tool(() => {
+    networks = """
+      \{"flows": [\{"title": "No internet", "start": "q"}], "steps": [
+        \{"id": "q", "kind": "question", "text": "Which network are you on?", "answers": [
+          \{"label": "Caf\\u00e9 guest", "next": "a"}, \{"label": "Cafe\\u0301  guest", "next": "b"}]},
+        \{"id": "a", "kind": "ending", "text": "Ask for the password."},
+        \{"id": "b", "kind": "ending", "text": "Accept the terms."}
+      ]}
+      """
+
+    expect refusal(networks) == `step "q": two answers have the same label`
+  })
+}
