@@ -1,3 +1,5 @@
+import ./samples { Spelling }
+
 fn with_steps(steps: Str) -> Export {
   parse(`{"flows": [{"title": "Fix it", "start": "a"}], "steps": [` + steps + "]}")
 }
@@ -98,5 +100,20 @@ test "whatever shows as nothing is blank, wherever it is, and nothing that has a
     }
 
     expect place.parse_with("{c}a{c}") succeeds
+  }
+}
+
+test "two answers are refused just if they're alike, and are otherwise kept as they're spelled" {
+  first = each(Spelling.all)
+  for second in Spelling.all {
+    labels = [first.text, "Other", second.text]
+    answers = labels.map(label => "\{\"label\": {json.quote(label)}}").join(", ")
+    step = `{"id": "a", "kind": "question", "text": "x", "answers": [` + answers + "]}"
+    if first.look == second.look {
+      expect refusal(step) == `step "a": two answers have the same label`
+    } else {
+      expect with_steps(step).chart.steps[0].screen.answers
+        == labels.map(label => label.replace("\r", ""))
+    }
   }
 }

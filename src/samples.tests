@@ -85,3 +85,33 @@ fn DrawnWay.target(self, from: Size, last: Size) -> Size? {
     :nowhere => none
   }
 }
+
+// Ways to spell a text. Two are alike if they have the same `look`, which is worked out by hand.
+pub table Spelling | text: Str                       | look: Str {
+  plain            | "Light on"                      | "Light on"
+  doubled_space    | "Light  on"                     | "Light on"
+  tab              | "Light\ton"                     | "Light on"
+  line_breaks      | "Light\r\n\non"                 | "Light on"
+  other_spaces     | "Light\u{a0}\u{3000}\u{2028}on" | "Light on"
+  soft_hyphen      | "Li\u{ad}ght on"                | "Light on"
+  hidden_in_gap    | "Light \u{200b} on"             | "Light on"
+  hidden_at_ends   | "\u{2060} Light on \u{200e}"    | "Light on"
+  no_space         | "Lighton"                       | "Lighton"
+  hidden_for_space | "Light\u{200b}on"               | "Lighton"
+  capitals         | "LIGHT  ON"                     | "LIGHT ON"
+  period           | "Light on."                     | "Light on."
+  composed         | "Caf\u{e9}"                     | "Café"
+  decomposed       | "Cafe\u{301}"                   | "Café"
+  hidden_in_accent | "Cafe\u{34f}\u{301}"            | "Café"
+  capital_accent   | "CAFE\u{301}"                   | "CAFÉ"
+  no_accent        | "Cafe"                          | "Cafe"
+  two_accents      | "Vie\u{323}\u{302}t"            | "Việt"
+  accents_swapped  | "Vie\u{302}\u{323}t"            | "Việt"
+  code             | "E1"                            | "E1"
+  small_code       | "e1"                            | "e1"
+  raised_digit     | "E\u{b9}"                       | "E¹"
+  sharp_s          | "Straße"                        | "Straße"
+  double_s         | "STRASSE"                       | "STRASSE"
+  emoji            | "⚠\u{fe0f} Hot"                 | "⚠ Hot"
+  symbol           | "⚠ Hot"                         | "⚠ Hot"
+}
