@@ -14,8 +14,6 @@
   menu that every flow ends in, with an answer for each flow, is one step and is repeated in them all.
   With 2,000 flows, an export of 0.3 MB makes 200 MB of articles. The alternative is to give a question
   with many answers an article of its own.
-- Should answers be refused for how they look? Today two that differ only in doubled spaces, or in how
-  an accent is encoded, aren't alike. The alternative is to refuse those exports too.
 
 ## Rules that must always hold
 1. Whatever I answer, the articles lead me through the same instructions, in the same order, as the
@@ -34,6 +32,9 @@
   or a line break.
 - A text, title, warning or label is blank if it has only white space and invisible characters, which are
   Unicode's default ignorable ones.
+- Two texts are alike if they're equal once invisible characters are dropped, accents are composed (NFC),
+  the ends are trimmed and each run of white space, line breaks included, is one space. So the answers
+  "E1" and "e1" differ. This is only for comparing, and doesn't change what's written.
 - A text keeps its line breaks, and loses the space and any byte-order marks around each line.
 - A dead end is an instruction or an answer with no next step or a missing one, a question with no
   answers, or a loop with no way out. A loop is written as it is, and the others end in "This guide

@@ -165,7 +165,7 @@ fn StepJson.screen(self) -> Screen {
   claim if succeeds { is_screen_of(result, self) }
 
   answers = @answers.map(answer => @tidied("an answer", answer.label))
-  if Set.of(answers).size < answers.size {
+  if Set.of(answers.map(likeness.key)).size < answers.size {
     fail invalid("step", @id, "two answers have the same label")
   }
 
