@@ -295,3 +295,27 @@ test "two answers that show as one case are refused" with scenarios {
     expect refusal(networks) == `step "q": two answers have the same label`
   })
 }
+
+// The first flow has the title that the shared stretch would get.
+const router = """
+  \{"flows": [
+    \{"title": "Restart the router", "start": "save"}, \{"title": "No internet", "start": "cable"}
+  ], "steps": [
+    \{"id": "save", "kind": "instruction", "text": "Save your work.", "next": "restart"},
+    \{"id": "cable", "kind": "instruction", "text": "Check the cable.", "next": "restart"},
+    \{"id": "restart", "kind": "instruction", "text": "Restart the router.", "next": "wait"},
+    \{"id": "wait", "kind": "instruction", "text": "Wait two minutes.", "next": "join"},
+    \{"id": "join", "kind": "instruction", "text": "Join the network again.", "next": "ok"},
+    \{"id": "ok", "kind": "ending", "text": "You are online."}
+  ]}
+  """
+
+test "two flows whose titles are alike are refused" with scenarios {
+  with_tool(() => {
+    twins = router
+      .replace(`"No internet"`, `"no  Internet"`)
+      .replace(`"Restart the router"`, `"No internet"`)
+
+    expect refusal(twins) == `flow "no  Internet": another flow has this title`
+  })
+}
