@@ -1,13 +1,17 @@
 import ./samples { Spelling }
 
-fn with_steps(steps: Str) -> Export {
-  parse(`{"flows": [{"title": "Fix it", "start": "a"}], "steps": [` + steps + "]}")
+fn source_with(steps: Str) -> Text {
+  `{"flows": [{"title": "Fix it", "start": "a"}], "steps": [` + steps + "]}"
 }
 
-fn refusal(steps: Str) -> Text {
-  _ = with_steps(steps) catch e { return e.message }
+fn with_steps(steps: Str) -> Export { parse(source_with(steps)) }
+
+fn source_refusal(source: Str) -> Text {
+  _ = parse(source) catch e { return e.message }
   "accepted"
 }
+
+fn refusal(steps: Str) -> Text { source_refusal(source_with(steps)) }
 
 test "each kind of step has its ways on" {
   export = with_steps(
@@ -76,11 +80,11 @@ table Place  | marker: Str | subject: Str {
   label      | "Label"     | "an answer"
 }
 
-fn Place.parse_with(self, text: Str) -> Export {
+fn Place.source_with(self, text: Str) -> Text {
   source = `{"flows": [{"title": "Flow", "start": "a"}], "steps": [{"id": "a", "kind": "question",`
     + `"title": "Title", "text": "Text", "warnings": ["Warning"], "answers": [{"label": "Label"}]}]}`
 
-  parse(source.replace(json.quote(@marker), json.quote(text)))
+  source.replace(json.quote(@marker), json.quote(text))
 }
 
 test "whatever shows as nothing is blank, wherever it is, and nothing that has a letter is" {
@@ -89,17 +93,10 @@ test "whatever shows as nothing is blank, wherever it is, and nothing that has a
     c = Char.of(u32(code)) else continue
     if not c.is_space() and not unicode.is_default_ignorable(c) { continue }
     for text in ["{c}", "\u{200d} {c}\n\u{ad}"] {
-      refused = {
-        _ = place.parse_with(text)
-        "accepted"
-      } catch e {
-        e.message
-      }
-
-      expect refused.ends_with("{place.subject} is blank")
+      expect source_refusal(place.source_with(text)).ends_with("{place.subject} is blank")
     }
 
-    expect place.parse_with("{c}a{c}") succeeds
+    expect parse(place.source_with("{c}a{c}")) succeeds
   }
 }
 
@@ -114,6 +111,27 @@ test "two answers are refused just if they're alike, and are otherwise kept as t
     } else {
       expect with_steps(step).chart.steps[0].screen.answers
         == labels.map(label => label.replace("\r", ""))
+    }
+  }
+}
+
+test "two flows are refused just if their titles are alike in any case, wherever they start" {
+  first = each(Spelling.all)
+  start = each("a", "b")
+  for second in Spelling.all {
+    flows = [(first.text, "a"), ("Other", "a"), (second.text, start)].map(
+      ((title, id)) => "\{\"title\": {json.quote(title)}, \"start\": \"{id}\"}"
+    )
+
+    source = `{"flows": [`
+      + flows.join(", ")
+      + `], "steps": [`
+      + `{"id": "a", "kind": "ending", "text": "A"}, {"id": "b", "kind": "ending", "text": "B"}]}`
+
+    if unicode.upper(first.look) == unicode.upper(second.look) {
+      expect source_refusal(source) == "flow {json.quote(second.text)}: another flow has this title"
+    } else {
+      expect parse(source).flow_titles[2] == second.text.replace("\r", "")
     }
   }
 }
