@@ -28,13 +28,14 @@
 
 ## Other rules
 - An export is refused if it has an unknown field, no flows, two steps with one id, a question with two
-  answers alike, a flow whose start is missing, a blank text or a control character other than a tab
-  or a line break.
+  answers alike, two flows with titles alike (even if they start at one step), a flow whose start is
+  missing, a blank text or a control character other than a tab or a line break.
 - A text, title, warning or label is blank if it has only white space and invisible characters, which are
   Unicode's default ignorable ones.
 - Two texts are alike if they're equal once invisible characters are dropped, accents are composed (NFC),
   the ends are trimmed and each run of white space, line breaks included, is one space. So the answers
-  "E1" and "e1" differ. This is only for comparing, and doesn't change what's written.
+  "E1" and "e1" differ. For titles, case is ignored too, by Unicode's full folding, so "Straße" is like
+  "STRASSE". This is only for comparing, and doesn't change what's written.
 - A text keeps its line breaks, and loses the space and any byte-order marks around each line.
 - A dead end is an instruction or an answer with no next step or a missing one, a question with no
   answers, or a loop with no way out. A loop is written as it is, and the others end in "This guide

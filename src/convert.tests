@@ -56,15 +56,17 @@ test "a flow that's called Next steps keeps its title and its file, and isn't co
 }
 
 test "flows that start at the same step each have an article" {
-  expect texts("a", starts: "a a")
-    == ["# Flow a\n\n1. A *Stop here.*\n", "# Flow a\n\n*Continue with [Flow a](flow-a.md).*\n"]
+  expect texts("a", starts: "a a") == [
+    "# Flow a\n\n1. A *Stop here.*\n",
+    "# Flow a again\n\n*Continue with [Flow a](flow-a.md).*\n",
+  ]
 }
 
 test "a link can lead to a file whose name isn't ASCII" {
   var flows = sketch("a", starts: "a a")
   flows.flow_titles[0] = "Écran (noir)"
   expect convert(flows, Limits { max_steps: 1, max_depth: 1 }, min_shared: 1)[1].text
-    == "# Flow a\n\n*Continue with [Écran (noir)](écran-noir.md).*\n"
+    == "# Flow a again\n\n*Continue with [Écran (noir)](écran-noir.md).*\n"
 }
 
 test "an unreachable step is left out, and a dead end says that it is one" {
@@ -108,7 +110,13 @@ test "no title or text makes the check refuse good articles" (
   max_steps: SmallCount,
 ) {
   var flows = from_drawn(drawn), rng = random.new(seed)
-  for edit title in flows.flow_titles { title = odd_titles[rng.below(odd_titles.size)] }
+
+  // An export is refused if two flows' titles are alike.
+  var unused = copy odd_titles
+  for edit title in flows.flow_titles {
+    if not unused.is_empty() { title = unused.swap_remove(rng.below(unused.size)) }
+  }
+
   for at in 0..flows.sources.size {
     flows.chart.steps[at].screen.text = odd_titles[rng.below(odd_titles.size)]
     flows.sources[at].title = odd_titles.get(rng.below(2 * odd_titles.size))

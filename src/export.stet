@@ -109,15 +109,21 @@ pub fn parse(source: [u8]) -> Export {
     sources.push(Source { id: given.id, title, next_ids })
   }
 
-  var starts = List<Size>(), flow_titles = List<Text>()
+  var starts = List<Size>(), flow_titles = List<Text>(), title_keys = Set<Text>()
   for flow in export.flows {
     start = positions.get(flow.start)
       else fail invalid("flow", flow.title, "its start, {json.quote(flow.start)}, isn't a step")
 
-    starts.push(start)
-    flow_titles.push(tidy(flow.title) catch fault {
+    title = tidy(flow.title) catch fault {
       fail invalid("flow", flow.title, "its title {fault.message}")
-    })
+    }
+
+    if not title_keys.add(likeness.title_key(title)) {
+      fail invalid("flow", flow.title, "another flow has this title")
+    }
+
+    starts.push(start)
+    flow_titles.push(title)
   }
 
   Export { chart: Chart { steps, starts }, sources, flow_titles }

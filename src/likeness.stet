@@ -11,3 +11,6 @@ pub fn key(text: Str) -> Text {
   visible = unicode.split_where(text, c => unicode.is_default_ignorable(c)).join("")
   unicode.words(unicode.nfc(visible)).join(" ")
 }
+
+// For titles, case is ignored too.
+pub fn title_key(title: Str) -> Text { unicode.name_key(key(title)) }

@@ -4,7 +4,7 @@ import ./export { Export, Source }
 
 // Makes an export from a sketch such as "a>b b?a,c, c", where a is an instruction that leads to b,
 // b is a question whose third answer leads nowhere, and c is an ending. A step's text is its id in
-// capitals. `starts` has the ids that flows start at.
+// capitals. `starts` has the ids that flows start at. A second flow from a is "Flow a again".
 pub fn sketch(steps: Str, starts: Str = "a") -> Export {
   var step_objects = List<Text>()
   for word in steps.words() {
@@ -23,7 +23,12 @@ pub fn sketch(steps: Str, starts: Str = "a") -> Export {
     step_objects.push("\{\"id\": \"{id}\", \"text\": \"{id.upper_ascii()}\", {fields}}")
   }
 
-  flows = starts.words().map(id => "\{\"title\": \"Flow {id}\", \"start\": \"{id}\"}")
+  var started = Set<Text>()
+  flows = starts.words().map(id => {
+    title = if started.add(id) { "Flow {id}" } else { "Flow {id} again" }
+    "\{\"title\": \"{title}\", \"start\": \"{id}\"}"
+  })
+
   export.parse("\{\"flows\": [{flows.join(", ")}], \"steps\": [{step_objects.join(", ")}]}")
 }
 
@@ -74,7 +79,8 @@ pub fn from_drawn(drawn: [DrawnStep]) -> Export {
     next_ids: steps[at].next.map(next => next.map(to => "{to}")),
   })
 
-  Export { chart: Chart { steps, starts }, sources, flow_titles: starts.map(at => "Flow {at}") }
+  flow_titles = List.filled_by(starts.size, at => "Flow {at}")
+  Export { chart: Chart { steps, starts }, sources, flow_titles }
 }
 
 fn DrawnWay.target(self, from: Size, last: Size) -> Size? {

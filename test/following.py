@@ -9,6 +9,7 @@ import random
 import re
 import shutil
 import subprocess
+import unicodedata
 from dataclasses import dataclass, field
 
 
@@ -43,6 +44,11 @@ class Article:
             open_items[paragraph.depth :] = [paragraph]
             if paragraph.answer:
                 open_items[paragraph.depth - 1].cases.append(at)
+
+
+def title_key(title):
+    """The same for titles that are alike. The only invisible character here is a zero-width space."""
+    return " ".join(unicodedata.normalize("NFC", title.replace("\u200b", "")).split()).casefold()
 
 
 def go_on(articles, name, at):

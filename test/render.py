@@ -15,7 +15,7 @@ from pathlib import Path
 from urllib.parse import unquote
 from xml.etree import ElementTree
 
-from following import Article, Link, Paragraph, check, make_export, random_export
+from following import Article, Link, Paragraph, check, make_export, random_export, title_key
 
 LINE_BREAK = "\ue000"  # Stands for the <br> in a text, to tell it from the break after a warning.
 
@@ -180,7 +180,11 @@ if not shutil.which("rustdoc") or subprocess.run(["rustdoc", "--version"]).retur
     sys.exit(0)
 
 print("each kind of markup, in each place")
-check(read_folder, joined([everywhere(text) for text in dict.fromkeys(MARKUP)]))
+untried = list(dict.fromkeys(MARKUP))
+while untried:  # Texts that are alike can't be the titles of flows in one export.
+    batch = {title_key(text): text for text in untried}.values()
+    check(read_folder, joined([everywhere(text) for text in batch]))
+    untried = [text for text in untried if text not in batch]
 
 print("cases and warnings under steps 9, 10, 99, 100, 999 and 1000")
 [article] = check(read_folder, long_article(1001), max_steps=5000).values()
