@@ -319,3 +319,59 @@ test "two flows whose titles are alike are refused" with scenarios {
     expect refusal(twins) == `flow "no  Internet": another flow has this title`
   })
 }
+
+fn headings(names: [Text]) -> List<Text> {
+  names.filter_map(name => read_file("out/{name}.md")).map(text => "{text.cut('\n').0[2..]}")
+}
+
+test "a shared stretch doesn't take the title of a flow that leads to it" with scenarios {
+  with_tool(() => {
+    names = saved_names(router, "--max-steps 2")
+    expect names == [
+      "restart-the-router", "no-internet", "restart-the-router-2", "restart-the-router-2-part-2",
+    ]
+    expect headings(names) == [
+      "Restart the router",
+      "No internet",
+      "Restart the router (2)",
+      "Restart the router (2) (part 2)",
+    ]
+    expect read_file("out/restart-the-router.md") == """
+      # Restart the router
+
+      1. Save your work. *Continue with [Restart the router (2)](restart-the-router-2.md).*
+
+      """
+  })
+}
+
+test "steps' own titles are numbered if they differ only in case" with scenarios {
+  with_tool(() => {
+    resets = """
+      \{"flows": [
+        \{"title": "Phone is slow", "start": "a"}, \{"title": "Phone freezes", "start": "b"},
+        \{"title": "Watch is slow", "start": "c"}, \{"title": "Watch freezes", "start": "d"}
+      ], "steps": [
+        \{"id": "a", "kind": "instruction", "text": "Close your apps.", "next": "p1"},
+        \{"id": "b", "kind": "instruction", "text": "Charge the phone.", "next": "p1"},
+        \{"id": "c", "kind": "instruction", "text": "Remove a watch face.", "next": "w1"},
+        \{"id": "d", "kind": "instruction", "text": "Charge the watch.", "next": "w1"},
+        \{"id": "p1", "kind": "instruction", "text": "Open Settings.", "next": "p2",
+         "title": "Reset"},
+        \{"id": "p2", "kind": "instruction", "text": "Tap Reset.", "next": "p3"},
+        \{"id": "p3", "kind": "instruction", "text": "Sign in.", "next": "p4"},
+        \{"id": "p4", "kind": "ending", "text": "The phone works again."},
+        \{"id": "w1", "kind": "instruction", "text": "Hold the crown.", "next": "w2",
+         "title": "RESET"},
+        \{"id": "w2", "kind": "instruction", "text": "Tap Reset.", "next": "w3"},
+        \{"id": "w3", "kind": "instruction", "text": "Pair the watch.", "next": "w4"},
+        \{"id": "w4", "kind": "ending", "text": "The watch works again."}
+      ]}
+      """
+
+    names = saved_names(resets, "--max-steps 2")
+    expect names[..4] == ["phone-is-slow", "phone-freezes", "watch-is-slow", "watch-freezes"]
+    expect names[4..] == ["reset", "reset-part-2", "reset-2", "reset-2-part-2"]
+    expect headings(names[4..]) == ["Reset", "Reset (part 2)", "RESET (2)", "RESET (2) (part 2)"]
+  })
+}
