@@ -2,6 +2,7 @@
 // any warning.
 import ./article { Page }
 import ./export { Export }
+import ./likeness { title_key }
 import ./naming
 import ./paragraphs { Document }
 import ./reader { Reading }
@@ -48,6 +49,17 @@ spec fn is_later_part(documents: [Document], at: Int) -> Bool {
   any earlier in 0..at {
     any number: Int {
       document.title == "{documents[earlier].title} (part {number})"
+    }
+  }
+}
+
+// A reader who looks for a title finds just one article.
+pub spec fn are_unlike(documents: [Document]) -> Bool {
+  opaque
+
+  every at, document in documents {
+    every earlier in 0..at {
+      title_key(documents[earlier].title) != title_key(document.title)
     }
   }
 }

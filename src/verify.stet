@@ -18,6 +18,7 @@ pub spec fn are_faithful(pages: [Page], export: Export, limits: Limits) -> Bool 
     and are_within(reading.documents, limits)
     and links.name_their_targets(pages, reading.documents)
     and titles.are_right(reading, export)
+    and titles.are_unlike(reading.documents)
     and titles.name_the_files(reading.documents, pages)
 }
 

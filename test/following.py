@@ -98,6 +98,8 @@ def check(read_folder, export, max_steps=20, max_depth=2, min_shared=4):
         assert sum(1 for p in article.paragraphs if p.text) <= max_steps
         assert all(p.depth <= max_depth for p in article.paragraphs)
 
+    assert len({title_key(article.title) for article in articles.values()}) == len(articles)
+
     steps = {step["id"]: step for step in export["steps"]}
     names = {article.title: name for name, article in articles.items()}
     pending = []
