@@ -1,11 +1,6 @@
 # Notes
 
 ## Open questions
-- Should two articles be allowed to have the same title? Today they may, which can break rule 1. If the
-  flow "Restart the router" leads to a shared stretch that starts "Restart the router.", both articles
-  have that title, and a reader who picks the second skips the flow's first steps. Links still lead to
-  the right one. The alternatives are to number the later title or to report the pair, and either
-  changes the naming or the report that the owner set.
 - Does the help center give headings ids of their own? CommonMark doesn't, and the tool assumes not.
   Some renderers do, such as rustdoc's. There an article titled "Step 2" has the id `step-2` twice, and
   links to its step 2 land on the heading, above step 1. The alternative is to spell every anchor in a
@@ -17,11 +12,14 @@
 
 ## Rules that must always hold
 1. Whatever I answer, the articles lead me through the same instructions, in the same order, as the
-   troubleshooter did. I start at the article that has my flow's title.
-2. Every step reference and article link takes me to the step or the article that it names.
+   troubleshooter did. I start at the article that has my flow's title, and no two articles of a run
+   have titles that are alike.
+2. Every step reference and article link takes me to the step or the article that it names. A link to
+   another article names it by its final title.
 3. I never get to a step without reading its warnings first, however I got there. Words taken from a
    step that has warnings never show ahead of them or away from them, whether in a heading, a link or
-   a file name. A `title` that an editor gave the step or a flow is used as given.
+   a file name. A `title` that an editor gave the step or a flow is used as given, though a step's may
+   get a number.
 4. No article is longer, or nests deeper, than the limits.
 5. Every step that's left out, and every place where a reader is left stuck, is reported.
 6. I get all of the articles or none, and no file of mine is overwritten.
@@ -58,12 +56,16 @@
 - An article that isn't a flow's takes its first step's `title`, or else that step's first sentence. If
   an untitled first step has warnings, the article is "Next steps", the second such is "Next steps 2",
   and so on in the order of the "wrote" lines. Later parts aren't counted, and nor is an article that's
-  called "Next steps" for any other reason, so two articles may have that title.
+  called "Next steps" for any other reason.
+- A flow's article keeps its title. The others, later parts included, are taken in the order of the
+  "wrote" lines, and one whose title is like an earlier article's gets " (2)", or the lowest higher number
+  that makes it unlike them all. That applies last, wherever the title came from, as in "Next steps (2)"
+  or "Reset (part 2) (2)". Later parts build on their first part's final title: "Reset (2) (part 2)".
 - A first sentence ends with its line, or at a full stop, a question mark or an exclamation mark that's
   followed by a space (none is needed in Chinese or Japanese) and not by a lowercase word. A leading
   "1." doesn't end it, but "Call Dr. Lee" gives "Call Dr". As a title it loses its period, and if it has
   over 60 characters it's cut at a space and ends in "…".
-- A file is named after its title, with -2, -3 and so on if that's taken. Flows get their names first.
+- A file is named after its final title, with -2, -3 and so on if that's taken. Flows get their names first.
 - If two flows start at the same step, the second's article is just a link to the first's.
 - An empty folder is replaced by the new one, so it loses its group and access list, and it can't be
   named as `.` or by a symbolic link. A run that's killed may leave `.partial-tree-of-FOLDER` beside

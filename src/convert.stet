@@ -28,18 +28,18 @@ fn lay_out(export: Export, limits: Limits, min_shared: Count) -> List<Page> {
     if not flow_at.has(start) { flow_at[start] = flow }
   }
 
-  var next_steps_count = 0
+  var titles = naming.Titles(export.flow_titles), next_steps_count = 0
   for entries in outline.outline(chart, heads, limits) {
     head = entries[0].step
     flow = flow_at.get(head)
     title = if flow is some(at) {
       export.flow_titles[at]
     } else {
-      title_of(export, origins[head], edit next_steps_count)
+      titles.add(title_of(export, origins[head], edit next_steps_count))
     }
 
     for index, part in parts.split(chart, entries, limits.max_steps) {
-      part_title = if index == 0 { title } else { "{title} (part {index + 1})" }
+      part_title = if index == 0 { title } else { titles.add("{title} (part {index + 1})") }
       article = Article { title: part_title, start: part[0].step, entries: part }
       if index == 0 and flow is some(at) { articles[at] = article } else { articles.push(article) }
     }

@@ -52,7 +52,7 @@ test "a flow that's called Next steps keeps its title and its file, and isn't co
   for edit step in flows.chart.steps[..3] { step.screen.warnings = ["Hot."] }
   pages = convert(flows, Limits { max_steps: 20, max_depth: 2 }, min_shared: 3)
   expect pages.map(page => "{page.file}: {page.text.cut('\n').0}")
-    == ["next-steps.md: # Next steps", "flow-b.md: # Flow b", "next-steps-2.md: # Next steps"]
+    == ["next-steps.md: # Next steps", "flow-b.md: # Flow b", "next-steps-2.md: # Next steps (2)"]
 }
 
 test "flows that start at the same step each have an article" {
@@ -101,7 +101,8 @@ test "any chart converts" (drawn: List<DrawnStep>, max_depth: SmallCount, min_sh
 // Titles that look like a later part's, like each other, or like those that the tool makes up.
 const odd_titles: List<Text> = [
   "Next steps", "Next steps 2", "Fix", "Fix (part 2)", "Fix (part 02)", "(part 2)", "(", "1. *A*",
-  "Two\nlines", ". Dot", "Écran", "???",
+  "Two\nlines", ". Dot", "Écran", "???", "Fix (2)", "Fix (3)", "Fix (2) (part 2)",
+  "Fix (part 2) (2)",
 ]
 
 test "no title or text makes the check refuse good articles" (
@@ -123,6 +124,62 @@ test "no title or text makes the check refuse good articles" (
   }
 
   expect convert(flows, Limits { max_steps, max_depth: 2 }, min_shared: 1) succeeds
+}
+
+fn titles_of(flows: Export, max_steps: Count) -> List<Text> {
+  convert(flows, Limits { max_steps, max_depth: 2 }, min_shared: 1)
+    .map(page => paragraphs.parse(page.text).title)
+}
+
+// The titles that the test below draws from differ only in ASCII case and spaces.
+fn plainly_numbered(name: Str, earlier: [Text]) -> Text {
+  var title = copy name, number = 1
+  while earlier.any(
+    other => other.lower_ascii().words().list() == title.lower_ascii().words().list()
+  ) {
+    number += 1
+    title = "{name} ({number})"
+  }
+
+  title
+}
+
+test "titles are numbered in the order written, and parts build on the final title" (
+  drawn: List<DrawnStep>,
+  seed: u64,
+  max_steps: SmallCount,
+) {
+  names: List<Text> = ["Fix", "Fix (3)", "Fix (part 2)", "Fix (2) (part 2)", "Fix (2)"]
+  var flows = from_drawn(drawn), rng = random.new(seed)
+
+  // Titles don't change the layout, so a run with ids for titles shows what each article is.
+  flows.flow_titles = List.filled_by(flows.flow_titles.size, at => "flow {at}")
+  for edit source in flows.sources { source.title = source.id }
+  ids = titles_of(flows, max_steps)
+
+  var unused = copy names
+  for edit title in flows.flow_titles {
+    if not unused.is_empty() { title = unused.swap_remove(rng.below(unused.size)) }
+  }
+
+  for edit source in flows.sources {
+    name = names[rng.below(names.size)]
+    source.title = if rng.below(2) == 0 { name } else { name.upper_ascii().replace(" ", "\n") }
+  }
+
+  var expected = copy flows.flow_titles
+  for id in ids[flows.flow_titles.size..] {
+    name = if id.cut_text(" (part ") is (whole, some(rest)) {
+      "{expected[ids.find(whole) else panic("a first part comes first")]} (part {rest}"
+    } else {
+      flows.sources.first_where(source => source.id == id)?.title
+        else panic("each step has a title")
+    }
+
+    expected.push(plainly_numbered(name, expected))
+  }
+
+  expect titles_of(flows, max_steps) == expected
 }
 
 // What a text can be trimmed or cut at, or that shows as nothing.

@@ -1,5 +1,6 @@
 // Chooses articles' titles, and the names of their files.
 import unicode
+import ./likeness { title_key }
 
 const max_slug_bytes = 80  // Well within what file systems allow.
 
@@ -41,7 +42,28 @@ fn starts_with_small_word(text: Str) -> Bool {
   not word.is_empty() and word.chars.all(c => unicode.is_lower(c))
 }
 
-// Returns a different name for each title. Of titles that are alike, the first gets the plain name.
+// The titles that articles have so far, by their keys. `last_number` spares each search the numbers
+// that earlier ones found taken.
+pub type Titles { taken: Set<Text>, last_number: Map<Text, Int> = Map() }
+
+pub fn Titles.new(flow_titles: [Text]) -> Titles {
+  Titles { taken: Set.of(flow_titles.map(title_key)) }
+}
+
+// Returns the next article's title. That's `name`, with the lowest number from 2 on that makes it
+// unlike all the earlier ones, if it needs one.
+pub fn Titles.add(edit self, name: Str) -> Text {
+  key = title_key(name)
+  if @taken.add(key) { return name }
+  edit number = @last_number.get_or_insert(key, 1)
+  loop {
+    number += 1
+    title = "{name} ({number})"
+    if @taken.add(title_key(title)) { return title }
+  }
+}
+
+// Returns a different name for each title. If several would get one name, the first of them has it.
 pub fn file_names(titles: [Text]) -> List<Text> {
   var taken = Set<Text>(), last_suffix = Map<Text, Int>(), names = List<Text>()
   for title in titles {

@@ -10,7 +10,7 @@ import ./reader { Reading }
 pub data BadTitle { reason: Text }
 
 // The flows' articles come first, and each has its flow's title. Any other is named for its first
-// step, or is a later part of an earlier article.
+// step, or is a later part of an earlier article, and has a number after that only if it needs one.
 pub spec fn are_right(reading: Reading, export: Export) -> Bool {
   opaque
 
@@ -20,15 +20,25 @@ pub spec fn are_right(reading: Reading, export: Export) -> Bool {
 
 spec fn is_right(reading: Reading, at: Int, export: Export) -> Bool {
   if export.flow_titles.get(at) is some(title) { return reading.documents.get(at)?.title == title }
-  is_named_for_first_step(reading, at, export) or is_later_part(reading.documents, at)
+  any name: Text {
+    is_made_from(name, reading.documents, at)
+      and (is_for_first_step(name, reading, at, export) or is_for_part(name, reading.documents, at))
+  }
 }
 
-spec fn is_named_for_first_step(reading: Reading, at: Int, export: Export) -> Bool {
-  document = reading.documents.get(at) else return false
+// Whether an article's title is this name, or else numbers it because an earlier title is like it.
+spec fn is_made_from(name: Str, documents: [Document], at: Int) -> Bool {
+  document = documents.get(at) else return false
+  if document.title == name { return true }
+  (any number: Int { document.title == "{name} ({number})" })
+    and any earlier in 0..at { title_key(documents[earlier].title) == title_key(name) }
+}
+
+spec fn is_for_first_step(name: Str, reading: Reading, at: Int, export: Export) -> Bool {
   start = reading.chart.starts.get(at) else return false
   first = reading.chart.steps.get(start) else return false
   any origin, step in export.chart.steps {
-    step.screen == first.screen and is_title_for(document.title, export, origin)
+    step.screen == first.screen and is_title_for(name, export, origin)
   }
 }
 
@@ -44,12 +54,9 @@ spec fn is_title_for(title: Str, export: Export, at: Int) -> Bool {
   }
 }
 
-spec fn is_later_part(documents: [Document], at: Int) -> Bool {
-  document = documents.get(at) else return false
-  any earlier in 0..at {
-    any number: Int {
-      document.title == "{documents[earlier].title} (part {number})"
-    }
+spec fn is_for_part(name: Str, documents: [Document], at: Int) -> Bool {
+  at <= documents.size and any earlier in 0..at {
+    any number: Int { name == "{documents[earlier].title} (part {number})" }
   }
 }
 
@@ -72,23 +79,35 @@ pub spec fn name_the_files(documents: [Document], pages: [Page]) -> Bool {
 // `origins` has the step of the export that each step of the reading is a copy of.
 pub fn check(pages: [Page], reading: Reading, export: Export, origins: [Size]) {
   claim if succeeds {
-    are_right(reading, export) and name_the_files(reading.documents, pages)
+    are_right(reading, export)
+      and are_unlike(reading.documents)
+      and name_the_files(reading.documents, pages)
   }
 
   documents = reading.documents
   if documents.size < export.flow_titles.size { fail BadTitle { reason: "a flow has no article" } }
-  var earlier_titles = Map<Text, Size>()
+  var earlier_keys = Map<Text, Size>()
   for at, document in documents {
+    invariant are_before(earlier_keys, documents, at)
+    invariant every earlier in 0..at { is_right(reading, earlier, export) }
+    invariant every earlier in 0..at {
+      earlier_keys.get(title_key(documents[earlier].title)) == earlier
+    }
+
     if export.flow_titles.get(at) is some(title) {
       if document.title != title {
         fail BadTitle { reason: "a flow's article doesn't have its title" }
       }
-    } else if not fits_first_step(reading, at, export, origins)
-        and not continues(documents, at, earlier_titles) {
+    } else if not is_well_named(reading, at, export, origins, earlier_keys) {
       fail BadTitle { reason: "an article isn't named for its first step" }
     }
 
-    earlier_titles[document.title] = at
+    key = title_key(document.title)
+    if earlier_keys.has(key) {
+      fail BadTitle { reason: "two articles have titles that are alike" }
+    }
+
+    earlier_keys[key] = at
   }
 
   names = naming.file_names(documents.map(document => document.title))
@@ -97,13 +116,49 @@ pub fn check(pages: [Page], reading: Reading, export: Export, origins: [Size]) {
   }
 }
 
-fn fits_first_step(reading: Reading, at: Size, export: Export, origins: [Size]) -> Bool {
-  claim if result { is_named_for_first_step(reading, at, export) }
+spec fn are_before(keys: Map<Text, Size>, documents: [Document], at: Int) -> Bool {
+  at <= documents.size
+    and every key, earlier in keys { earlier < at and title_key(documents[earlier].title) == key }
+}
+
+fn is_well_named(
+  reading: Reading,
+  at: Size,
+  export: Export,
+  origins: [Size],
+  earlier_keys: Map<Text, Size>,
+) -> Bool {
+  proved require are_before(earlier_keys, reading.documents, at), at >= export.flow_titles.size
+  claim if result { is_right(reading, at, export) }
+
+  documents = reading.documents
+  title = documents[at].title
+  if fits_first_step(title, reading, at, export, origins)
+      or continues(title, documents, at, earlier_keys) {
+    return true
+  }
+
+  (name, number) = cut_number(title, "") else return false
+  title == "{name} ({number})"
+    and earlier_keys.has(title_key(name))
+    and (fits_first_step(name, reading, at, export, origins)
+      or continues(name, documents, at, earlier_keys))
+}
+
+// Guesses at the name and the number in a title that ends in a bracket, such as "(part 2)".
+fn cut_number(title: Str, prefix: Str) -> (Text, Int)? {
+  (front, ending) = title.cut_last('(')
+  number = try (try ending).trim_prefix(prefix).trim_suffix(")").to_int()
+  (front.trim_suffix(" "), number)
+}
+
+fn fits_first_step(name: Str, reading: Reading, at: Size, export: Export, origins: [Size]) -> Bool {
+  claim if result { is_for_first_step(name, reading, at, export) }
 
   start = reading.chart.starts[at]
   origin = origins[start]
   export.chart.steps[origin].screen == reading.chart.steps[start].screen
-    and suits(reading.documents[at].title, export, origin)
+    and suits(name, export, origin)
 }
 
 fn suits(title: Str, export: Export, at: Size) -> Bool {
@@ -116,17 +171,11 @@ fn suits(title: Str, export: Export, at: Size) -> Bool {
   title == "Next steps {number}"
 }
 
-spec fn are_before(titles: Map<Text, Size>, documents: [Document], at: Int) -> Bool {
-  every title, earlier in titles { earlier < at and documents.get(earlier)?.title == title }
-}
+fn continues(name: Str, documents: [Document], at: Size, earlier_keys: Map<Text, Size>) -> Bool {
+  proved require are_before(earlier_keys, documents, at)
+  claim if result { is_for_part(name, documents, at) }
 
-fn continues(documents: [Document], at: Size, earlier_titles: Map<Text, Size>) -> Bool {
-  proved require are_before(earlier_titles, documents, at)
-  claim if result { is_later_part(documents, at) }
-
-  title = documents[at].title
-  (front, some(ending)) = title.cut_last('(') else return false
-  whole = front.trim_suffix(" ")
-  number = ending.trim_prefix("part ").trim_suffix(")").to_int() else return false
-  earlier_titles.has(whole) and title == "{whole} (part {number})"
+  (whole, number) = cut_number(name, "part ") else return false
+  earlier = earlier_keys.get(title_key(whole)) else return false
+  name == "{documents[earlier].title} (part {number})"
 }

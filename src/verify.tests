@@ -124,3 +124,13 @@ test "a file name can't have words that its title doesn't" {
   expect title_verdict(with_warning(), "Next steps", each("b.md", "next-steps-b.md"))
     == "a file isn't named after its title"
 }
+
+test "a title that's like an earlier one has to have a number, and no other may" {
+  var flows = sketch("a>b b")
+  expect title_verdict(flows, "B (2)", "b-2.md") == misnamed
+  flows.sources[1].title = "FLOW  A"
+  expect title_verdict(flows, "FLOW  A", "flow-a-2.md") == "two articles have titles that are alike"
+  expect title_verdict(flows, "FLOW  A (2)", "flow-a-2.md") == "passed"
+  expect title_verdict(flows, each("Flow a (2)", "FLOW  A (B)", "FLOW  A (2) B"), "x.md")
+    == misnamed
+}

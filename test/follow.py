@@ -77,5 +77,12 @@ for shape, (ways, starts) in LARGE.items():
     print(shape)
     check(read_folder, make_export(ways, starts))
 
+print("many articles that would all have one title")
+export = make_export([[N + at // 2] for at in range(N)] + [[]] * (N // 2), range(N))
+for step in export["steps"][N:]:
+    step.update(text="Call us", warnings=[])
+titles = {article.title for article in check(read_folder, export, min_shared=1).values()}
+assert titles >= {"Call us", *(f"Call us ({number})" for number in range(2, N // 2 + 1))}
+
 print("branches that keep rejoining, with a --min-shared that nothing reaches")
 check(read_folder, make_export([[at + 1, at + 1] for at in range(N)] + [[]]), min_shared=10**9)
