@@ -375,3 +375,57 @@ test "steps' own titles are numbered if they differ only in case" with scenarios
     expect headings(names[4..]) == ["Reset", "Reset (part 2)", "RESET (2)", "RESET (2) (part 2)"]
   })
 }
+
+const topics: List<Text> = [
+  "Screen", "Sound", "Battery", "Camera", "Keyboard", "Mouse", "Network", "Printer",
+]
+
+// Each of the first `count` topics is a flow, which may end at a menu that leads to them all.
+fn menu_export(count: Size) -> Text {
+  flow = `{"title": "TOPIC", "start": "ID"}`
+  steps = `{"id": "ID", "kind": "instruction", "text": "Run the ID test.", "next": "ID-q"},`
+    + `{"id": "ID-q", "kind": "question", "text": "Is all well now?",`
+    + ` "answers": [{"label": "Yes", "next": "ok"}, {"label": "No", "next": "menu"}]}`
+
+  answer = `{"label": "TOPIC", "next": "ID"}`
+  """
+    \{"flows": [{for_topics(flow, count)}], "steps": [{for_topics(steps, count)},
+      \{"id": "menu", "kind": "question", "text": "What else is wrong?",
+       "answers": [{for_topics(answer, count)}]},
+      \{"id": "ok", "kind": "ending", "text": "You are done."}
+    ]}
+    """
+}
+
+fn for_topics(template: Str, count: Size) -> Text {
+  topics[..count]
+    .map(topic => template.replace("TOPIC", topic).replace("ID", topic.lower_ascii()))
+    .join(", ")
+}
+
+test "a shared menu of eight answers is written once, and the flows link to it" with scenarios {
+  with_tool(() => {
+    flow_names = topics.map(topic => topic.lower_ascii())
+    expect saved_names(menu_export(8)) == flow_names + ["what-else-is-wrong"]
+    expect read_file("out/sound.md") == """
+      # Sound
+
+      1. Run the sound test.
+
+      2. Is all well now?
+
+         - **Yes:** You are done. *Stop here.*
+
+         - **No:** *Continue with [What else is wrong?](what-else-is-wrong.md).*
+
+      """
+  })
+}
+
+test "a shared menu that counts as less than --min-shared is repeated" with scenarios {
+  with_tool(() => {
+    (count, options) = each((7, ""), (8, "--min-shared 5"))
+    expect saved_names(menu_export(count), options)
+      == topics[..count].map(topic => topic.lower_ascii())
+  })
+}
