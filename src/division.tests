@@ -49,14 +49,47 @@ test "a shared ending may finish with a step that others use too" {
   expect heads("a?b,c b?d,w c?z,w d>z w>x x>y y>z z") == "a w"
 }
 
-// How many steps the article has from this one on.
-fn written_size(written: Separated, from: Size) -> Size {
-  graph.reachable([from], at => {
-    written.chart.successors(at).filter(next => not written.heads.has(next))
-  }).size
+// A question whose answers all lead to one step.
+fn menu(id: Str, answer_count: Size, target: Str) -> Text {
+  "{id}?" + List.filled(answer_count, "{target}").join(",")
 }
 
-type MinShared = Int where 1 <= it <= 12
+test "a menu that branches of one flow share is an article, if it has enough answers" {
+  expect heads("a?b,c b?d,x c?e,x d e {menu("x", 6, "a")}") == "a"
+  expect heads("a?b,c b?d,x c?e,x d e {menu("x", 7, "a")}") == "a x"
+}
+
+test "a menu's answers count toward the stretch that leads to it" {
+  expect heads("a>x b>x x>y {menu("y", 5, "a")}", starts: "a b") == "a b"
+  expect heads("a>x b>x x>y {menu("y", 6, "a")}", starts: "a b") == "a b x"
+  expect heads("a?b,c b?d,x c?e,x d e x>y {menu("y", 5, "a")}") == "a"
+  expect heads("a?b,c b?d,x c?e,x d e x>y {menu("y", 6, "a")}") == "a x"
+}
+
+test "answers don't count toward --max-steps, or toward the length of a branch" {
+  long = "m>n n>o o>p p>q q>r r>s s"
+  expect heads("a?b,m b>c c>d d>e e>f f>g {menu("g", 20, "a")} {long}", max_steps: 14) == "a"
+  expect heads("a?b,m {menu("b", 20, "a")} {long}", max_steps: 3) == "a"
+  expect heads("a?b,c {menu("b", 20, "x")} c>x x>y y>z z", max_steps: 4) == "a"
+}
+
+// How many steps the article has from this one on, with one more for each answer after a fifth.
+fn written_size(written: Separated, from: Size) -> Size {
+  steps = graph.reachable([from], at => {
+    written.chart.successors(at).filter(next => not written.heads.has(next))
+  })
+
+  var size = steps.size
+  for at in steps {
+    for way in 0..written.chart.steps[at].screen.answers.size {
+      if way >= 5 { size += 1 }
+    }
+  }
+
+  size
+}
+
+type MinShared = Int where 1 <= it <= 24
 
 // There are no loops here and there's room for every branch, so only length makes an article.
 test "no shared article is shorter than --min-shared, and nothing so long is repeated" (

@@ -14,7 +14,7 @@ pub fn sketch(steps: Str, starts: Str = "a") -> Export {
     if word.cut('?').1 is some(targets) {
       var answers = List<Text>()
       for way, next in targets.split(',').list() {
-        answers.push("\{\"label\": \"{answer_labels[way]}\"{next_field(next)}}")
+        answers.push("\{\"label\": \"{answer_label(way)}\"{next_field(next)}}")
       }
 
       fields = "\"kind\": \"question\", \"answers\": [{answers.join(", ")}]"
@@ -32,7 +32,9 @@ pub fn sketch(steps: Str, starts: Str = "a") -> Export {
   export.parse("\{\"flows\": [{flows.join(", ")}], \"steps\": [{step_objects.join(", ")}]}")
 }
 
-const answer_labels: List<Text> = ["Yes", "No", "Maybe", "Other"]
+const first_labels: List<Text> = ["Yes", "No", "Maybe", "Other"]
+
+fn answer_label(way: Int) -> Text { first_labels.get(way) else "Answer {way + 1}" }
 
 fn next_field(id: Str) -> Text {
   if id.is_empty() { "" } else { ", \"next\": \"{id}\"" }
@@ -46,8 +48,10 @@ pub type DrawnShape =
   | instruction(DrawnWay)
   | either(DrawnWay, DrawnWay)
   | any_of(DrawnWay, DrawnWay, DrawnWay)
+  | menu(DrawnWay, DrawnWay, MenuSize)  // The first answer goes one way, and the rest the other.
   | ending
 
+pub type MenuSize = Int where 4 <= it <= 12
 pub type Distance = Int where 1 <= it <= 6
 pub type DrawnWay = next | ahead(Distance) | anywhere(u8) | nowhere
 
@@ -59,13 +63,14 @@ pub fn from_drawn(drawn: [DrawnStep]) -> Export {
       :instruction(way) => [way]
       :either(first, second) => [first, second]
       :any_of(first, second, third) => [first, second, third]
+      :menu(first, rest, size) => [first] + List.filled(size - 1, rest)
       :ending => []
     }
 
     screen = Screen {
       warnings: if step.is_guarded { ["Mind {at}.", "Really."] } else { [] },
       text: "Step {at}",
-      answers: if ways.size > 1 { copy answer_labels[..ways.size] } else { [] },
+      answers: if ways.size > 1 { List.filled_by(ways.size, answer_label) } else { [] },
     }
 
     steps.push(Step { screen, next: ways.map(way => way.target(at, drawn.size)) })
