@@ -5,10 +5,6 @@
   Some renderers do, such as rustdoc's. There an article titled "Step 2" has the id `step-2` twice, and
   links to its step 2 land on the heading, above step 1. The alternative is to spell every anchor in a
   way that no heading can.
-- Should a question's answers count toward the length of a shared ending? Today only steps do. So a
-  menu that every flow ends in, with an answer for each flow, is one step and is repeated in them all.
-  With 2,000 flows, an export of 0.3 MB makes 200 MB of articles. The alternative is to give a question
-  with many answers an article of its own.
 
 ## Rules that must always hold
 1. Whatever I answer, the articles lead me through the same instructions, in the same order, as the
@@ -50,6 +46,9 @@
 - A shorter ending without a loop is repeated in each article that needs it. Its steps are counted as
   they'd be written there, up to any links to other articles. An answer that leads straight to an
   `ending` step repeats it, unless that step starts an article.
+- Wherever a shared stretch is measured against `--min-shared`, each answer after a question's fifth
+  counts as one more step. So a menu of links to other articles is repeated by default if it has seven
+  answers, and is an article if it has eight. `--max-steps` and a branch's length count only steps.
 - If a question's branches don't fit in one article, the longest stays, and each other one that has over
   five steps and that nobody comes back from becomes an article.
 - What's still too long is cut between numbered steps into "Title", "Title (part 2)" and so on.

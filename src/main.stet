@@ -36,7 +36,10 @@ data Options {
   folder: cli.File,       // a new or empty folder for the articles
   max_steps: Count = 20,  // the most steps in one article
   max_depth: Count = 2,   // the most levels of indented cases
-  min_shared: Count = 4,  // the fewest shared steps that get an article of their own
+
+  // the fewest shared steps that get an article of their own, where each answer after a question's
+  // fifth counts as a step
+  min_shared: Count = 4,
 }
 
 Options is cli.Cli { export_file as "EXPORT", folder as "FOLDER" }

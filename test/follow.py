@@ -77,6 +77,10 @@ for shape, (ways, starts) in LARGE.items():
     print(shape)
     check(read_folder, make_export(ways, starts))
 
+print("many flows that end at one menu of them all")
+menu = make_export([[2000]] * 2000 + [list(range(2000))], range(2000))
+assert sum(len(article.paragraphs) for article in check(read_folder, menu).values()) == 2000 + 1 + 2000
+
 print("many articles that would all have one title")
 export = make_export([[N + at // 2] for at in range(N)] + [[]] * (N // 2), range(N))
 for step in export["steps"][N:]:

@@ -161,6 +161,6 @@ def random_export(seed, words):
     def target(at):
         return rng.randrange(size + 1) if rng.random() < 0.1 else min(at + rng.choice([1, 1, 1, 2, 3, 9]), size - 1)
 
-    ways = [[target(at) for _ in range(rng.choice([0, 1, 1, 1, 1, 2, 2, 2, 4]))] for at in range(size - 1)] + [[]]
+    ways = [[target(at) for _ in range(rng.choice([0, 1, 1, 1, 1, 2, 2, 2, 4, 8]))] for at in range(size - 1)] + [[]]
     export = make_export(ways, [0, *rng.choices(range(size), k=rng.randrange(4))], lambda: words(rng))
     return export, rng.choice([1, 4, 10, 20, 999]), rng.randint(1, 4), rng.choice([1, 2, 4, 12])
