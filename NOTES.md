@@ -1,10 +1,10 @@
 # Notes
 
 ## Open questions
-- Does the help center give headings ids of their own? CommonMark doesn't, and the tool assumes not.
-  Some renderers do, such as rustdoc's. There an article titled "Step 2" has the id `step-2` twice, and
-  links to its step 2 land on the heading, above step 1. The alternative is to spell every anchor in a
-  way that no heading can.
+- Should a title that's cut from a step's text skip an invisible first line? Today a shared step whose
+  text starts with a zero-width space on a line of its own isn't blank, but its article's heading and the
+  captions of links to it show nothing. Giving the step a `title` avoids that. The alternative is to
+  start at the first line that shows, which would change those exports' articles.
 
 ## Rules that must always hold
 1. Whatever I answer, the articles lead me through the same instructions, in the same order, as the
@@ -35,7 +35,8 @@
   answers, or a loop with no way out. A loop is written as it is, and the others end in "This guide
   goes no further." An unreachable step is left out, and its own dead ends aren't reported.
 - A step follows the one above it. Anywhere else, the article says where to go, or says "Stop here."
-- Links are relative, and a link to a step needs the `<a id>` anchor that the step has for it.
+- Links are relative, and a link to a step needs the `<a id>` anchor that the step has for it. The help
+  center is assumed to give headings no ids.
 - Indented steps are labeled 3a, 3b and so on. A case's only step shares its line if it's a plain one.
 - A branch is indented if it has at most five steps and fits the limits. A question's only branch of
   more than one step is its main line, and isn't indented unless other branches meet after it.
