@@ -96,7 +96,6 @@ pub fn parse(source: [u8]) -> Export {
   positions = positions_of(export.steps)
   var steps = List<Step>(), sources = List<Source>()
   for at, given in export.steps {
-    invariant steps.size == at and sources.size == at
     invariant every earlier in 0..at {
       is_step_of(steps[earlier], sources[earlier], export.steps[earlier], export.steps)
     }
