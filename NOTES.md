@@ -1,10 +1,9 @@
 # Notes
 
 ## Open questions
-- Should a title that's cut from a step's text skip an invisible first line? Today a shared step whose
-  text starts with a zero-width space on a line of its own isn't blank, but its article's heading and the
-  captions of links to it show nothing. Giving the step a `title` avoids that. The alternative is to
-  start at the first line that shows, which would change those exports' articles.
+- Should other articles give way to the title of a planned step that no flow leads to? Today they don't,
+  since it gets no article, and the ticket holds back only its `file`. So if that entry has no `file`,
+  another article may get the name that its title used to make.
 
 ## Rules that must always hold
 1. Whatever I answer, the articles lead me through the same instructions, in the same order, as the
@@ -14,11 +13,15 @@
    another article names it by its final title.
 3. I never get to a step without reading its warnings first, however I got there. Words taken from a
    step that has warnings never show ahead of them or away from them, whether in a heading, a link or
-   a file name. A `title` that an editor gave the step or a flow is used as given, though a step's may
-   get a number.
+   a file name. A `title` that an editor gave the step, a flow or a planned article is used as given,
+   though a step's may get a number. So is a `file` in the plan.
 4. No article is longer, or nests deeper, than the limits.
 5. Every step that's left out, and every place where a reader is left stuck, is reported.
 6. I get all of the articles or none, and no file of mine is overwritten.
+7. Each planned article that a reader can get to begins at my step, with exactly the title and file name
+   that I gave.
+8. A plan never changes the findings, or the warnings and instructions that any answers lead me through.
+9. With a plan, every made-up title has its "to name" line.
 
 ## Other rules
 - An export is refused if it has an unknown field, no flows, two steps with one id, a question with two
@@ -53,19 +56,30 @@
 - If a question's branches don't fit in one article, the longest stays, and each other one that has over
   five steps and that nobody comes back from becomes an article.
 - What's still too long is cut between numbered steps into "Title", "Title (part 2)" and so on.
-- An article that isn't a flow's takes its first step's `title`, or else that step's first sentence. If
-  an untitled first step has warnings, the article is "Next steps", the second such is "Next steps 2",
-  and so on in the order of the "wrote" lines. Later parts aren't counted, and nor is an article that's
-  called "Next steps" for any other reason.
-- A flow's article keeps its title. The others, later parts included, are taken in the order of the
-  "wrote" lines, and one whose title is like an earlier article's gets " (2)", or the lowest higher number
-  that makes it unlike them all. That applies last, wherever the title came from, as in "Next steps (2)"
-  or "Reset (part 2) (2)". Later parts build on their first part's final title: "Reset (2) (part 2)".
+- A planned article is laid out as one more flow, after the export's and in the plan's order, so its step
+  is written nowhere else. If no flow leads to the step, the entry only holds back its `file`.
+- A plan is refused at its first wrong entry, which is named by its position, counting from 1. As in an
+  export, a null is a missing field. A `start` or a `file` isn't trimmed.
+- An article that isn't a flow's or planned takes its first step's `title`, or else that step's first
+  sentence. If an untitled first step has warnings, the article is "Next steps", the second such is
+  "Next steps 2", and so on in the order of the "wrote" lines. Later parts aren't counted, and nor is an
+  article that's called "Next steps" for any other reason.
+- A flow's article and a planned one keep their titles. The others, later parts included, are taken in the
+  order of the "wrote" lines, and one whose title is like an earlier article's gets " (2)", or the lowest
+  higher number that makes it unlike them all. That applies last, wherever the title came from, as in
+  "Next steps (2)" or "Reset (part 2) (2)". Later parts build on their first part's final title:
+  "Reset (2) (part 2)".
 - A first sentence ends with its line, or at a full stop, a question mark or an exclamation mark that's
   followed by a space (none is needed in Chinese or Japanese) and not by a lowercase word. A leading
   "1." doesn't end it, but "Call Dr. Lee" gives "Call Dr". As a title it loses its period, and if it has
   over 60 characters it's cut at a space and ends in "…".
-- A file is named after its final title, with -2, -3 and so on if that's taken. Flows get their names first.
+- That sentence comes from the text's first line that isn't blank, and keeps its period if the title would
+  otherwise be blank.
+- The plan's file names are taken first, even an unreachable step's. Any other file is named after its
+  final title, with -2, -3 and so on if that's taken, in the order of the "wrote" lines.
+- A `file` is spelled as the program spells names, so its accents are composed and its case is folded:
+  `strasse.md`, and not `straße.md`.
+- A later part has a "to name" line even if its first step has a `title`, since that isn't used.
 - If two flows start at the same step, the second's article is just a link to the first's.
 - An empty folder is replaced by the new one, so it loses its group and access list, and it can't be
   named as `.` or by a symbolic link. A run that's killed may leave `.partial-tree-of-FOLDER` beside
