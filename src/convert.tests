@@ -200,7 +200,8 @@ const odd_pieces: List<Text> = [
   "。",
 ]
 
-// With --min-shared 1, the text is also cut down to the title of the shared step's article.
+// With --min-shared 1, the text is also cut down to the title of the shared step's article, which
+// has to show.
 fn expect_converts_unless_blank(text: Str) {
   source = `{"flows": [{"title": TEXT, "start": "a"}, {"title": "B", "start": "b"}], "steps": [`
     + `{"id": "a", "kind": "instruction", "text": TEXT, "warnings": [TEXT], "next": "z"},`
@@ -214,7 +215,9 @@ fn expect_converts_unless_blank(text: Str) {
   }
 
   expect not is_blank
-  expect convert(flows, Limits { max_steps: 20, max_depth: 2 }, min_shared: 1) succeeds
+  for title in titles_of(flows, max_steps: 20) {
+    expect title.chars.any(c => not c.is_space() and not unicode.is_default_ignorable(c))
+  }
 }
 
 test "every text of three odd pieces converts, unless it's blank" {

@@ -1,6 +1,6 @@
 // Chooses articles' titles, and the names of their files.
 import unicode
-import ./likeness { title_key }
+import ./likeness { is_blank, title_key }
 
 const max_slug_bytes = 80  // Well within what file systems allow.
 
@@ -8,11 +8,14 @@ const max_title_characters = 60
 
 // Makes a title from the first sentence of a step's text, for when the export gives none.
 pub fn title_from(text: Str) -> Text {
-  line = text.cut('\n').0
-  sentence = unicode.split_suffix_where(first_sentence(line), c => c == '.' or c.is_space()).0
-  if sentence.is_empty() { return line }
-  start = unicode.first_graphemes(sentence, max_title_characters)
-  if start == sentence { sentence } else { start.cut_last(' ').0 + "…" }
+  line = text.split('\n').first_where(line => not is_blank(line))
+    else panic("an export has no blank text")
+
+  sentence = first_sentence(line)
+  words = unicode.split_suffix_where(sentence, c => c == '.' or c.is_space()).0
+  start = unicode.first_graphemes(words, max_title_characters)
+  if start != words { return start.cut_last(' ').0 + "…" }
+  if is_blank(words) { sentence } else { words }
 }
 
 // A sentence has a letter in it, so the "1." of a list doesn't end one.

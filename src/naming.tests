@@ -34,6 +34,17 @@ test "whatever sentence comes next, the first is the title" {
   }
 }
 
+test "a title comes from the first line that isn't blank" {
+  blank = each("\u{200b}", "\u{2060} \u{ad}", "\u{3164}", "\u{200b}\n\n\u{200e}")
+  expect title_from("{blank}\nUpdate the app. It's free.\nWait.") == "Update the app"
+}
+
+test "a title keeps its period if it would otherwise be blank" {
+  expect title_from("\u{200b}.") == "\u{200b}."
+  expect title_from("\u{200b}\n\u{200b} ...\nWait.") == "\u{200b} ..."
+  expect title_from("\u{3164}. Wait.") == "\u{3164}."  // This letter is invisible.
+}
+
 expect title_from("電源を切ります。次に抜きます。") == "電源を切ります。"
 
 test "a file name keeps its title's vowel signs" {
