@@ -1,39 +1,52 @@
 // Turns an export into finished articles.
 import ./article { Article, Count, Limits, Page }
+import ./chart { Chart }
 import ./division
 import ./export { Export }
 import ./markdown
 import ./naming
 import ./outline
 import ./parts
+import ./plan { Plan }
 import ./repeats { Separated }
 import ./verify
 
-// The flows' own articles come first, in order.
-pub fn convert(export: Export, limits: Limits, min_shared: Count) -> List<Page> {
-  claim if succeeds { verify.are_faithful(result, export, limits) }
+// The flows' own articles come first, in order, and then the planned ones.
+pub fn convert(
+  export: Export,
+  limits: Limits,
+  min_shared: Count,
+  plan: Plan = Plan {},
+) -> List<Page> {
+  claim if succeeds { verify.are_faithful(result, export, plan, limits) }
 
-  pages = lay_out(export, limits, min_shared)
-  verify.verify(export, limits, pages)
+  pages = lay_out(export, plan, limits, min_shared)
+  verify.verify(export, limits, pages, plan)
   pages
 }
 
-fn lay_out(export: Export, limits: Limits, min_shared: Count) -> List<Page> {
-  first_heads = division.choose_heads(export.chart, limits, min_shared)
-  Separated { chart, heads, origins } = repeats.separate(export.chart, first_heads)
+// From here on, each planned article is one more flow.
+fn lay_out(export: Export, plan: Plan, limits: Limits, min_shared: Count) -> List<Page> {
+  flow_titles = export.flow_titles + plan.articles.map(planned => planned.title)
+  starts = export.chart.starts + plan.articles.map(planned => planned.start)
+  Separated { chart, heads, origins } = if plan.articles.is_empty() {
+    divide(export.chart, limits, min_shared)  // This spares a copy of all the steps.
+  } else {
+    divide(Chart { steps: export.chart.steps, starts }, limits, min_shared)
+  }
 
   var articles = List<Article>(), flow_at = Map<Size, Size>()
   for flow, start in chart.starts {
-    articles.push(Article { title: export.flow_titles[flow], start, entries: [] })
+    articles.push(Article { title: flow_titles[flow], start, entries: [] })
     if not flow_at.has(start) { flow_at[start] = flow }
   }
 
-  var titles = naming.Titles(export.flow_titles), next_steps_count = 0
+  var titles = naming.Titles(flow_titles), next_steps_count = 0
   for entries in outline.outline(chart, heads, limits) {
     head = entries[0].step
     flow = flow_at.get(head)
     title = if flow is some(at) {
-      export.flow_titles[at]
+      flow_titles[at]
     } else {
       titles.add(title_of(export, origins[head], edit next_steps_count))
     }
@@ -46,6 +59,10 @@ fn lay_out(export: Export, limits: Limits, min_shared: Count) -> List<Page> {
   }
 
   markdown.write(chart, articles)
+}
+
+fn divide(chart: Chart, limits: Limits, min_shared: Count) -> Separated {
+  repeats.separate(chart, division.choose_heads(chart, limits, min_shared))
 }
 
 // A title is read without the step's warnings, so it takes no words from a step that has any.

@@ -4,6 +4,8 @@ import unicode
 import ./chart { Screen }
 import ./export
 import ./paragraphs { Document }
+import ./plan { Planned }
+import ./routes
 import ./samples { DrawnStep, from_drawn, sketch }
 
 fn texts(steps: Str, starts: Str = "a", max_steps: Int = 20) -> List<Text> {
@@ -282,4 +284,25 @@ test "every chart of three steps converts" {
       }
     }
   }
+}
+
+test "a plan lays the articles out as more flows would" (
+  drawn: List<DrawnStep>,
+  picks: List<u8>,
+  min_shared: SmallCount,
+) {
+  flows = from_drawn(drawn)
+  reached = routes.reachable_steps(flows.chart).keys()
+  var plan = Plan {}, more_flows = copy flows
+  for pick in picks.first_items(6) {
+    start = reached[Int(pick) % reached.size]
+    if more_flows.chart.starts.has(start) { continue }
+    title = "STEP {start + 1}"  // Another article may have to give way to this.
+    plan.articles.push(Planned { start, title })
+    more_flows.chart.starts.push(start)
+    more_flows.flow_titles.push(title)
+  }
+
+  limits = Limits { max_steps: each(1, 3, 20), max_depth: 2 }
+  expect convert(flows, limits, min_shared, plan) == convert(more_flows, limits, min_shared)
 }

@@ -184,9 +184,9 @@ fn StepJson.tidied(self, subject: Str, text: Str) -> Text {
   tidy(text) catch fault { fail invalid("step", @id, "{subject} {fault.message}") }
 }
 
-table TextFault | message: Str {
-  blank         | "is blank"
-  control       | "has a control character"
+pub table TextFault | message: Str {
+  blank             | "is blank"
+  control           | "has a control character"
 }
 
 const allowed_controls = ascii_set("\n\t")
@@ -197,7 +197,7 @@ fn trim(text: Str) -> Str {
 }
 
 // Drops the space around a text and around each of its lines, which Markdown wouldn't show.
-fn tidy(text: Str) -> Text {
+pub fn tidy(text: Str) -> Text {
   tidied = trim(text).lines().map(line => trim(line)).join("\n")
   if likeness.is_blank(tidied) { fail TextFault.blank }
   if tidied.split_in(allowed_controls).any(piece => piece.has_controls()) { fail TextFault.control }

@@ -1,4 +1,4 @@
-// unflow EXPORT FOLDER
+// unflow EXPORT FOLDER [--plan FILE]
 //
 // This is the only module that touches files or the terminal.
 import cli
@@ -10,6 +10,7 @@ import ./article { Count, Limits, Page }
 import ./convert
 import ./export { Export }
 import ./findings { Finding }
+import ./plan { Plan }
 import ./verify
 
 // What's saved is faithful to the export that the command line names, under the limits that it
@@ -20,10 +21,12 @@ claim before save(folder, pages) {
       path == options.export_file.path()
         and export.parse(source) returns flows
         and export.is_read_from(flows, source)
-        and verify.are_faithful(pages, flows, Limits {
-          max_steps: options.max_steps,
-          max_depth: options.max_depth,
-        })
+        and any chosen: Plan {
+          verify.are_faithful(pages, flows, chosen, Limits {
+            max_steps: options.max_steps,
+            max_depth: options.max_depth,
+          })
+        }
     }
   }
 }
@@ -34,6 +37,7 @@ claim never uses files except [io.read, save]
 data Options {
   export_file: cli.File,  // the troubleshooter's export, in JSON
   folder: cli.File,       // a new or empty folder for the articles
+  plan: cli.File?,        // an editor's plan for the articles, in JSON
   max_steps: Count = 20,  // the most steps in one article
   max_depth: Count = 2,   // the most levels of indented cases
 
@@ -45,7 +49,7 @@ data Options {
 Options is cli.Cli { export_file as "EXPORT", folder as "FOLDER" }
 
 table Trouble | exit_code: u8 {
-  bad_export  | 2
+  bad_input   | 2
   not_saved   | 3
   bug         | 4
   not_printed | 5
@@ -54,9 +58,16 @@ table Trouble | exit_code: u8 {
 data Failure { trouble: Trouble, message: Text }
 
 fn read_export(file: cli.File) -> Export {
-  source = io.read(file.path()) catch e { fail Failure { trouble: :bad_export, message: "{e}" } }
+  source = io.read(file.path()) catch e { fail Failure { trouble: :bad_input, message: "{e}" } }
   export.parse(source) catch e {
-    fail Failure { trouble: :bad_export, message: "{file.text()}: {e.message}" }
+    fail Failure { trouble: :bad_input, message: "{file.text()}: {e.message}" }
+  }
+}
+
+fn read_plan(file: cli.File, flows: Export) -> Plan {
+  source = io.read(file.path()) catch e { fail Failure { trouble: :bad_input, message: "{e}" } }
+  plan.parse(source, flows) catch e {
+    fail Failure { trouble: :bad_input, message: "{file.text()}: {e.message}" }
   }
 }
 
@@ -140,8 +151,9 @@ fn run(options: Options) -> u8 {
   }
 
   flows = read_export(options.export_file)
+  chosen = if options.plan is some(file) { read_plan(file, flows) } else { Plan {} }
   limits = Limits { max_steps: options.max_steps, max_depth: options.max_depth }
-  pages = convert.convert(flows, limits, options.min_shared) catch e {
+  pages = convert.convert(flows, limits, options.min_shared, chosen) catch e {
     fail Failure { trouble: :bug, message: "nothing was saved, because of a bug: {e.reason}" }
   }
 

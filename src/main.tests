@@ -429,3 +429,89 @@ test "a shared menu that counts as less than --min-shared is repeated" with scen
       == topics[..count].map(topic => topic.lower_ascii())
   })
 }
+
+fn run_with_plan(export_text: Str, entries: Str, options: Str = "") -> CommandResult {
+  write_file("export.json", export_text)
+  write_file("plan.json", `{"articles": [` + entries + "]}")
+  run_command("export.json out --plan plan.json {options}")
+}
+
+const dark_lamp = """
+  \{"flows": [\{"title": "The lamp is dark", "start": "plug"}], "steps": [
+    \{"id": "plug", "kind": "instruction", "text": "Plug it in.", "next": "lit"},
+    \{"id": "lit", "kind": "question", "text": "Does it light?",
+     "answers": [\{"label": "Yes", "next": "done"}, \{"label": "No", "next": "bulb"}]},
+    \{"id": "bulb", "kind": "instruction", "text": "Change the bulb.", "next": "lit",
+     "warnings": ["Unplug the lamp first."], "title": "Bulbs"},
+    \{"id": "done", "kind": "ending", "text": "The lamp is fixed."}
+  ]}
+  """
+
+const lamp_entries =
+  `{"start": "done", "title": " All done "}, {"start": "bulb", "title": "About the bulb"}`
+
+test "an article may be planned at an ending, or at a step with warnings in a loop" with scenarios {
+  with_tool(() => {
+    expect run_with_plan(dark_lamp, lamp_entries) == CommandResult {
+      stdout: "wrote the-lamp-is-dark.md\nwrote all-done.md\nwrote about-the-bulb.md\n",
+    }
+
+    expect read_file("out/all-done.md") == "# All done\n\n1. The lamp is fixed. *Stop here.*\n"
+    expect read_file("out/about-the-bulb.md") == """
+      # About the bulb
+
+      1. <a id="step-1"></a>**Warning:** Unplug the lamp first.\\
+         Change the bulb.
+
+      2. Does it light?
+
+         - **Yes:** *Continue with [All done](all-done.md).*
+
+         - **No:** *Go back to [step 1](#step-1).*
+
+      """
+  })
+}
+
+const no_sync = """
+  \{"flows": [\{"title": "No sync", "start": "online"}], "steps": [
+    \{"id": "online", "kind": "question", "text": "Are you online?",
+     "answers": [\{"label": "Yes", "next": "quit"}, \{"label": "No", "next": "router"}]},
+    \{"id": "router", "kind": "instruction", "text": "Unplug the router.", "next": "plug"},
+    \{"id": "plug", "kind": "instruction", "text": "Plug it in again.", "next": "quit"},
+    {ending_from("quit", `"text": "Quit the app."`)}
+  ]}
+  """
+
+// Four steps, which are enough for an article. The first has this id and these fields.
+fn ending_from(id: Str, fields: Str) -> Text {
+  """
+    \{"id": "{id}", "kind": "instruction", {fields}, "next": "{id}2"},
+    \{"id": "{id}2", "kind": "instruction", "text": "Wait a minute.", "next": "{id}3"},
+    \{"id": "{id}3", "kind": "instruction", "text": "Try again.", "next": "{id}4"},
+    \{"id": "{id}4", "kind": "ending", "text": "That should fix it."}
+    """
+}
+
+test "a plan with a mistake is refused, and nothing is saved" with scenarios {
+  with_tool(() => {
+    (entry, message) = each(
+      (`{"start": "modem", "title": "Check your connection"}`, `step "modem": it isn't a step`),
+      (`{"start": "router", "title": "NO  SYNC"}`, `step "router": another article has this title`),
+    )
+
+    expect run_with_plan(no_sync, entry)
+      == CommandResult { exit_code: 2, stderr: "unflow: plan.json: entry 1, {message}\n" }
+    expect read_file("out/no-sync.md") is none
+  })
+}
+
+test "a plan that's missing or malformed is refused" with scenarios {
+  with_tool(() => {
+    expect run_command("lamp.json out --plan x")
+      == CommandResult { exit_code: 2, stderr: "unflow: \"x\": no such file or folder\n" }
+    malformed = run_command("lamp.json out --plan bad.json")
+    expect malformed.exit_code == 2 and malformed.stderr.starts_with("unflow: bad.json: ")
+    expect read_file("out/lamp.md") is none
+  })
+}

@@ -5,21 +5,31 @@ import ./export { Export }
 import ./likeness { title_key }
 import ./naming
 import ./paragraphs { Document }
+import ./plan { Plan }
 import ./reader { Reading }
 
 pub data BadTitle { reason: Text }
 
-// The flows' articles come first, and each has its flow's title. Any other is named for its first
-// step, or is a later part of an earlier article, and has a number after that only if it needs one.
-pub spec fn are_right(reading: Reading, export: Export) -> Bool {
+// The flows' articles come first, then the planned ones, and each has the title that it was given.
+// Any other is named for its first step, or is a later part of an earlier article, and has a number
+// after that only if it needs one.
+pub spec fn are_right(reading: Reading, export: Export, plan: Plan) -> Bool {
   opaque
 
-  export.flow_titles.size <= reading.documents.size
-    and every at in 0..reading.documents.size { is_right(reading, at, export) }
+  export.flow_titles.size + plan.articles.size <= reading.documents.size
+    and every at in 0..reading.documents.size { is_right(reading, at, export, plan) }
 }
 
-spec fn is_right(reading: Reading, at: Int, export: Export) -> Bool {
+spec fn is_right(reading: Reading, at: Int, export: Export, plan: Plan) -> Bool {
   if export.flow_titles.get(at) is some(title) { return reading.documents.get(at)?.title == title }
+  if plan.articles.get(at - export.flow_titles.size) is some(planned) {
+    return reading.documents.get(at)?.title == planned.title
+  }
+
+  is_named_by_rule(reading, at, export)
+}
+
+spec fn is_named_by_rule(reading: Reading, at: Int, export: Export) -> Bool {
   any name: Text {
     is_made_from(name, reading.documents, at)
       and (is_for_first_step(name, reading, at, export) or is_for_part(name, reading.documents, at))
@@ -77,19 +87,22 @@ pub spec fn name_the_files(documents: [Document], pages: [Page]) -> Bool {
 }
 
 // `origins` has the step of the export that each step of the reading is a copy of.
-pub fn check(pages: [Page], reading: Reading, export: Export, origins: [Size]) {
+pub fn check(pages: [Page], reading: Reading, export: Export, plan: Plan, origins: [Size]) {
   claim if succeeds {
-    are_right(reading, export)
+    are_right(reading, export, plan)
       and are_unlike(reading.documents)
       and name_the_files(reading.documents, pages)
   }
 
   documents = reading.documents
-  if documents.size < export.flow_titles.size { fail BadTitle { reason: "a flow has no article" } }
+  if documents.size < export.flow_titles.size + plan.articles.size {
+    fail BadTitle { reason: "a flow or a planned step has no article" }
+  }
+
   var earlier_keys = Map<Text, Size>()
   for at, document in documents {
     invariant are_before(earlier_keys, documents, at)
-    invariant every earlier in 0..at { is_right(reading, earlier, export) }
+    invariant every earlier in 0..at { is_right(reading, earlier, export, plan) }
     invariant every earlier in 0..at {
       earlier_keys.get(title_key(documents[earlier].title)) == earlier
     }
@@ -97,6 +110,10 @@ pub fn check(pages: [Page], reading: Reading, export: Export, origins: [Size]) {
     if export.flow_titles.get(at) is some(title) {
       if document.title != title {
         fail BadTitle { reason: "a flow's article doesn't have its title" }
+      }
+    } else if plan.articles.get(at - export.flow_titles.size) is some(planned) {
+      if document.title != planned.title {
+        fail BadTitle { reason: "a planned article doesn't have its title" }
       }
     } else if not is_well_named(reading, at, export, origins, earlier_keys) {
       fail BadTitle { reason: "an article isn't named for its first step" }
@@ -128,8 +145,8 @@ fn is_well_named(
   origins: [Size],
   earlier_keys: Map<Text, Size>,
 ) -> Bool {
-  proved require are_before(earlier_keys, reading.documents, at), at >= export.flow_titles.size
-  claim if result { is_right(reading, at, export) }
+  proved require are_before(earlier_keys, reading.documents, at)
+  claim if result { is_named_by_rule(reading, at, export) }
 
   documents = reading.documents
   title = documents[at].title

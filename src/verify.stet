@@ -4,27 +4,32 @@ import ./chart { Chart, Step, walk }
 import ./export { Export }
 import ./links
 import ./paragraphs { Document }
-import ./reader
+import ./plan { Plan }
+import ./reader { Reading }
 import ./titles
 
 // The articles are wrong, which is a bug in this program.
 pub data Mismatch { reason: Text }
 
 // All that has to be true of the articles that are saved for an export.
-pub spec fn are_faithful(pages: [Page], export: Export, limits: Limits) -> Bool {
+pub spec fn are_faithful(pages: [Page], export: Export, plan: Plan, limits: Limits) -> Bool {
   reader.read_back(pages) returns reading
     and reader.are_parsed_from(reading.documents, pages)
     and leads_the_same_way(reading.chart, export.chart)
     and are_within(reading.documents, limits)
     and links.name_their_targets(pages, reading.documents)
-    and titles.are_right(reading, export)
+    and titles.are_right(reading, export, plan)
     and titles.are_unlike(reading.documents)
     and titles.name_the_files(reading.documents, pages)
+    and any origins: List<Size> {
+      are_origins(origins, reading.chart, export.chart)
+        and are_placed(reading, origins, export, plan)
+    }
 }
 
-// The first pages have to be those of the export's flows, in order.
-pub fn verify(export: Export, limits: Limits, pages: [Page]) {
-  claim if succeeds { are_faithful(pages, export, limits) }
+// The first pages have to be those of the export's flows, in order, and then the planned ones.
+pub fn verify(export: Export, limits: Limits, pages: [Page], plan: Plan = Plan {}) {
+  claim if succeeds { are_faithful(pages, export, plan, limits) }
 
   reading = reader.read_back(pages) catch e { fail Mismatch { reason: "{e.file}: {e.reason}" } }
   for document in reading.documents {
@@ -42,7 +47,47 @@ pub fn verify(export: Export, limits: Limits, pages: [Page]) {
 
   links.check(pages, reading.documents) catch e { fail Mismatch { reason: "{e.file}: {e.reason}" } }
 
-  titles.check(pages, reading, export, origins) catch e { fail Mismatch { reason: e.reason } }
+  titles.check(pages, reading, export, plan, origins) catch e { fail Mismatch { reason: e.reason } }
+  check_places(reading, origins, export, plan)
+}
+
+// Each planned article begins with its step, and that step is written nowhere else.
+spec fn are_placed(reading: Reading, origins: [Size], export: Export, plan: Plan) -> Bool {
+  opaque
+
+  every number, planned in plan.articles {
+    is_placed(planned.start, export.flow_titles.size + number, reading, origins)
+  }
+}
+
+spec fn is_placed(step: Size, article: Int, reading: Reading, origins: [Size]) -> Bool {
+  document = reading.documents.get(article) else return false
+  first = reading.chart.starts.get(article) else return false
+  document.redirect is none
+    and first < origins.size
+    and every at, origin in origins { (origin == step) == (at == first) }
+}
+
+fn check_places(reading: Reading, origins: [Size], export: Export, plan: Plan) {
+  claim if succeeds { are_placed(reading, origins, export, plan) }
+
+  var first_steps = Map<Size, Size>()
+  for number, planned in plan.articles {
+    article = export.flow_titles.size + number
+    first = reading.chart.starts[article]
+    if reading.documents[article].redirect is not none or origins[first] != planned.start {
+      fail Mismatch { reason: "a planned article doesn't begin at its step" }
+    }
+
+    if first_steps.has(planned.start) { fail Mismatch { reason: "a step is planned twice" } }
+    first_steps[planned.start] = first
+  }
+
+  for at, origin in origins {
+    if first_steps.get(origin) is some(first) and at != first {
+      fail Mismatch { reason: "a planned step is written twice" }
+    }
+  }
 }
 
 pub spec fn are_within(documents: [Document], limits: Limits) -> Bool {
@@ -61,9 +106,17 @@ pub spec fn leads_the_same_way(written: Chart, original: Chart) -> Bool {
   }
 }
 
+// Whether `origins` has, for each written step, the step of the export that a reader is at there.
+spec fn are_origins(origins: List<Size>, written: Chart, original: Chart) -> Bool {
+  is_copy(written, original, origins)
+    and written.starts.size >= original.starts.size
+    and every flow, start in original.starts { is_same_place(written.starts[flow], start, origins) }
+}
+
 // Returns the original of each written step, or none unless the charts lead the same way.
 fn match_steps(written: Chart, original: Chart) -> List<Size>? {
   claim if result is not none { leads_the_same_way(written, original) }
+  claim if result is some(found) { are_origins(found, written, original) }
 
   if written.starts.size < original.starts.size { return none }
   origins = try guess_origins(written, original)

@@ -1,3 +1,4 @@
+import ./plan { Planned }
 import ./samples { sketch }
 
 const page = """
@@ -133,4 +134,56 @@ test "a title that's like an earlier one has to have a number, and no other may"
   expect title_verdict(flows, "FLOW  A (2)", "flow-a-2.md") == "passed"
   expect title_verdict(flows, each("Flow a (2)", "FLOW  A (B)", "FLOW  A (2) B"), "x.md")
     == misnamed
+}
+
+// The plan is for an article called "Mine" at step c. `first` is the rest of flow a's article, and
+// `second` is the whole of the other.
+fn plan_verdict(first: Str, second: Str) -> Text {
+  pages = [
+    Page { file: "flow-a.md", text: "# Flow a\n\n1. A\n\n   - **Yes:** {first}\n" },
+    Page { file: "mine.md", text: "{second}\n" },
+  ]
+
+  var flows = sketch("a?b,c b c")
+  flows.chart.steps[1].screen.text = "C"  // Only the way there tells b from c.
+  plan = Plan { articles: [Planned { start: 2, title: "Mine" }] }
+  verify(flows, Limits { max_steps: 9, max_depth: 2 }, pages, plan) catch e { return e.reason }
+  "passed"
+}
+
+test "a planned article has to begin at its own step, and have its title" {
+  link = "*Continue with [Mine](mine.md).*"
+  right = "C *Stop here.*\n\n   - **No:** {link}"
+  mine = "# Mine\n\n1. C *Stop here.*"
+  expect plan_verdict(right, mine) == "passed"
+  expect plan_verdict(right.replace("Mine", "MINE"), mine.replace("Mine", "MINE"))
+    == "a planned article doesn't have its title"
+  expect plan_verdict("{link}\n\n   - **No:** C *Stop here.*", mine)
+    == "a planned article doesn't begin at its step"
+  expect plan_verdict(
+    "C *Stop here.*\n\n   - **No:**\n\n     **1a.** <a id=\"step-1a\"></a>C *Stop here.*",
+    "# Mine\n\n*Continue with [step 1a of Flow a](flow-a.md#step-1a).*",
+  ) == "a planned article doesn't begin at its step"
+}
+
+test "a planned step has an article, and is written nowhere else" {
+  flows = sketch("a?b,b b")
+  limits = Limits { max_steps: 9, max_depth: 2 }
+  plan = Plan { articles: [Planned { start: 1, title: "Mine" }] }
+  front = "# Flow a\n\n1. A\n\n   - **Yes:** B *Stop here.*\n\n   - **No:** "
+  expect verify(
+    flows,
+    limits,
+    [Page { file: "flow-a.md", text: front + "B *Stop here.*\n" }],
+    plan,
+  ) fails Mismatch { reason: "a flow or a planned step has no article" }
+
+  pages = [
+    Page { file: "flow-a.md", text: front + "*Continue with [Mine](mine.md).*\n" },
+    ending("mine.md", "Mine", "B"),
+  ]
+
+  expect verify(flows, limits, pages, plan) fails Mismatch {
+    reason: "a planned step is written twice",
+  }
 }
