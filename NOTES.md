@@ -78,7 +78,8 @@
 - The plan's file names are taken first, even an unreachable step's. Any other file is named after its
   final title, with -2, -3 and so on if that's taken, in the order of the "wrote" lines.
 - A `file` is spelled as the program spells names, so its accents are composed and its case is folded:
-  `strasse.md`, and not `straße.md`.
+  `strasse.md`, and not `straße.md`. A title with an apostrophe between a letter and its accent makes a
+  name that isn't composed, which is allowed while the export or the plan has that title.
 - A later part has a "to name" line even if its first step has a `title`, since that isn't used.
 - If two flows start at the same step, the second's article is just a link to the first's.
 - An empty folder is replaced by the new one, so it loses its group and access list, and it can't be

@@ -58,7 +58,7 @@ fn lay_out(export: Export, plan: Plan, limits: Limits, min_shared: Count) -> Lis
     }
   }
 
-  markdown.write(chart, articles)
+  markdown.write(chart, articles, plan.files)
 }
 
 fn divide(chart: Chart, limits: Limits, min_shared: Count) -> Separated {

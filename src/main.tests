@@ -447,13 +447,14 @@ const dark_lamp = """
   ]}
   """
 
-const lamp_entries =
-  `{"start": "done", "title": " All done "}, {"start": "bulb", "title": "About the bulb"}`
-
 test "an article may be planned at an ending, or at a step with warnings in a loop" with scenarios {
   with_tool(() => {
-    expect run_with_plan(dark_lamp, lamp_entries) == CommandResult {
-      stdout: "wrote the-lamp-is-dark.md\nwrote all-done.md\nwrote about-the-bulb.md\n",
+    entries =
+      `{"start": "done", "title": " All done "}, {"start": "bulb", "title": "About the bulb"},`
+        + `{"flow": "the LAMP  is dark", "file": "lampe-éteinte.md"}`
+
+    expect run_with_plan(dark_lamp, entries) == CommandResult {
+      stdout: "wrote lampe-éteinte.md\nwrote all-done.md\nwrote about-the-bulb.md\n",
     }
 
     expect read_file("out/all-done.md") == "# All done\n\n1. The lamp is fixed. *Stop here.*\n"
@@ -498,6 +499,10 @@ test "a plan with a mistake is refused, and nothing is saved" with scenarios {
     (entry, message) = each(
       (`{"start": "modem", "title": "Check your connection"}`, `step "modem": it isn't a step`),
       (`{"start": "router", "title": "NO  SYNC"}`, `step "router": another article has this title`),
+      (
+        `{"start": "router", "title": "Check your connection", "file": "../network.md"}`,
+        `step "router": "../network.md" isn't a file name`,
+      ),
     )
 
     expect run_with_plan(no_sync, entry)
@@ -513,5 +518,80 @@ test "a plan that's missing or malformed is refused" with scenarios {
     malformed = run_command("lamp.json out --plan bad.json")
     expect malformed.exit_code == 2 and malformed.stderr.starts_with("unflow: bad.json: ")
     expect read_file("out/lamp.md") is none
+  })
+}
+
+const network_entry = `{"start": "router", "title": "Check your connection", "file": "network.md"}`
+
+test "links use a planned file, and what its article shares gets one of its own" with scenarios {
+  with_tool(() => {
+    expect run_with_plan(no_sync, network_entry)
+      == CommandResult { stdout: "wrote no-sync.md\nwrote network.md\nwrote quit-the-app.md\n" }
+
+    expect read_file("out/no-sync.md") == """
+      # No sync
+
+      1. Are you online?
+
+         - **Yes:** *Continue with [Quit the app](quit-the-app.md).*
+
+         - **No:** *Continue with [Check your connection](network.md).*
+
+      """
+  })
+}
+
+test "other articles give way to a planned title and file, and its parts follow the title"
+    with scenarios {
+  with_tool(() => {
+    wipes = List.filled_by(7, at => """
+      \{"id": "wipe{at + 1}", "kind": "instruction", "text": "Do part {at + 1} of the wipe.",
+       "next": "wipe{at + 2}"},
+      """)
+
+    reset = """
+      \{"flows": [\{"title": "Reset", "start": "a"}, \{"title": "No sound", "start": "b"}], "steps": [
+        \{"id": "a", "kind": "question", "text": "Does it start?",
+         "answers": [\{"label": "Yes", "next": "hold"}, \{"label": "No", "next": "wipe1"}]},
+        \{"id": "b", "kind": "instruction", "text": "Turn it up.", "next": "hold"},
+        {ending_from("hold", `"text": "Hold the power button.", "title": "Start over"`)},
+        {wipes.join("")}
+        \{"id": "wipe8", "kind": "ending", "text": "It's as new."}
+      ]}
+      """
+
+    entry = `{"start": "wipe1", "title": "START OVER", "file": "reset.md"}`
+    expect run_with_plan(reset, entry, "--max-steps 4") == CommandResult {
+      stdout: "wrote reset-2.md\nwrote no-sound.md\nwrote reset.md\n"
+        + "wrote start-over-part-2.md\nwrote start-over-2.md\n",
+    }
+
+    expect headings(["reset-2", "reset", "start-over-part-2", "start-over-2"])
+      == ["Reset", "START OVER", "START OVER (part 2)", "Start over (2)"]
+  })
+}
+
+test "an unreachable entry holds back its file, but not its title, and is still reported"
+    with scenarios {
+  with_tool(() => {
+    fax = """
+      \{"flows": [\{"title": "No sync", "start": "online"}, \{"title": "No upload", "start": "big"}],
+       "steps": [
+        \{"id": "online", "kind": "instruction", "text": "Go online.", "next": "quit"},
+        \{"id": "big", "kind": "instruction", "text": "Try a smaller file.", "next": "quit"},
+        {ending_from("quit", `"text": "Quit the app."`)},
+        \{"id": "fax", "kind": "instruction", "text": "Check the fax line.", "next": "quit2"}
+      ]}
+      """
+
+    title = each("Fax trouble", "Quit the app")
+    entry = "\{\"start\": \"fax\", \"title\": \"{title}\", \"file\": \"quit-the-app.md\"}"
+    expect run_with_plan(fax, entry) == CommandResult {
+      exit_code: 1,
+      stdout: "wrote no-sync.md\nwrote no-upload.md\nwrote quit-the-app-2.md\n"
+        + "unreachable: no flow leads to step \"fax\"\n",
+    }
+
+    expect headings(["quit-the-app", "quit-the-app-2"]) == ["Quit the app"]
   })
 }

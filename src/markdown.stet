@@ -2,7 +2,7 @@
 // that a step's text can't be mistaken for a label, a warning or a direction.
 import ./article { Article, Entry, Page }
 import ./chart { Chart, Screen }
-import ./naming
+import ./naming { GivenNames }
 
 // Where a step is. The label is "3" or "3a", or empty if the step is on the line of its case.
 data Place { article: Size, entry: Size, label: Text }
@@ -15,8 +15,8 @@ type Writer {
   anchored: Set<Size> = Set(),  // The steps that a link names.
 }
 
-pub fn write(chart: Chart, articles: [Article]) -> List<Page> {
-  files = naming.file_names(articles.map(article => article.title))
+pub fn write(chart: Chart, articles: [Article], given: GivenNames = GivenNames {}) -> List<Page> {
+  files = naming.file_names(articles.map(article => article.title), given)
   var writer = Writer { chart, articles, files, places: find_places(chart, articles) }
   writer.anchored = writer.find_anchored()
   List.filled_by(articles.size, at => Page { file: writer.files[at], text: writer.page(at) })

@@ -65,3 +65,13 @@ test "what's left of an emoji isn't a word" {
   expect file_names(["⚠\u{fe0f} Hot", "1\u{fe0f}\u{20e3} Open", "\u{301}"])
     == ["hot.md", "1-open.md", "article.md"]
 }
+
+test "given names are taken first, even one whose article isn't written" {
+  given = GivenNames {
+    of_article: Map.of_pairs([(Size(2), "reset.md")]),
+    all: Set.of(["reset.md", "reset-3.md"]),
+  }
+
+  expect file_names(["Reset", "RESET", "Wipe", "wipe"], given)
+    == ["reset-2.md", "reset-4.md", "reset.md", "wipe.md"]
+}

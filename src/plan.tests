@@ -21,7 +21,7 @@ test "a plan has the articles that a reader can get to, in its own order, with t
   ).articles == [Planned { start: 3, title: "Last\none" }, Planned { start: 2, title: "C" }]
 }
 
-test "a plan with a missing or unknown field is refused" {
+test "a plan with a missing, unknown or misplaced field is refused" {
   source = each(
     "",
     "[]",
@@ -33,6 +33,13 @@ test "a plan with a missing or unknown field is refused" {
     `{"articles": [{"title": "B"}]}`,
     `{"articles": [{"start": "b", "title": "B", "name": "b.md"}]}`,
     `{"articles": [{"start": "b", "title": "B", "title": "C"}]}`,
+    `{"articles": [{"start": "b", "file": "b.md"}]}`,
+    `{"articles": [{"file": "b.md"}]}`,
+    `{"articles": [{"flow": "Flow a"}]}`,
+    `{"articles": [{"flow": "Flow a", "file": null}]}`,
+    `{"articles": [{"flow": "Flow a", "file": "b.md", "title": "B"}]}`,
+    `{"articles": [{"flow": "Flow a", "start": "b", "file": "b.md"}]}`,
+    `{"articles": [{"flow": "Flow a", "start": "b", "file": "b.md", "title": "B"}]}`,
   )
 
   expect parse(source, sketch("a>b b")) fails BadPlan { .. }
@@ -63,4 +70,135 @@ test "two entries are refused just if their titles are alike, reachable or not" 
         "accepted"
       }
   }
+}
+
+fn flow_entry(flow: Str, file: Str) -> Text {
+  "\{\"flow\": {json.quote(flow)}, \"file\": {json.quote(file)}}"
+}
+
+fn file_entry(start: Str, file: Str) -> Text {
+  "\{\"start\": \"{start}\", \"title\": \"{start}\", \"file\": {json.quote(file)}}"
+}
+
+test "each file goes to its entry's article, and an unreachable step's goes to none" {
+  entries = [
+    file_entry("x", "x.md"),
+    entry("d", "D"),
+    flow_entry(" FLOW\u{200b}  b", "b.md"),
+    file_entry("c", "c.md"),
+  ]
+
+  expect with_entries(entries.join(", ")).files == GivenNames {
+    of_article: Map.of_pairs([(Size(1), "b.md"), (Size(3), "c.md")]),
+    all: Set.of(["x.md", "b.md", "c.md"]),
+  }
+}
+
+test "a flow has to be the export's, and is planned once" {
+  expect refusal(flow_entry("a", "a.md")) == `entry 1, flow "a": it isn't a flow`
+  expect refusal("{entry("c", "C")}, {flow_entry("C", "c.md")}")
+    == `entry 2, flow "C": it isn't a flow`
+  expect refusal("{flow_entry("Flow a", "a.md")}, {flow_entry("flow A", each("a.md", "b.md"))}")
+    == `entry 2, flow "flow A": it is planned twice`
+}
+
+test "a file is given once, reachable or not" {
+  first = each(flow_entry("Flow a", "z.md"), file_entry("c", "z.md"), file_entry("x", "z.md"))
+  second = each(flow_entry("Flow b", "z.md"), file_entry("d", "z.md"), file_entry("y", "z.md"))
+  message = refusal("{first}, {second}")
+  expect message.starts_with("entry 2, ")
+    and message.ends_with(": another article has this file name")
+}
+
+test "a misspelled file is refused, reachable or not" {
+  id = each("c", "x")
+  for file in [
+    "",
+    ".md",
+    "a",
+    "a.MD",
+    "a.txt",
+    "a.md.md",
+    "A.md",
+    "É.md",
+    "a b.md",
+    " a.md",
+    "a.md\n",
+    "a_b.md",
+    "-a.md",
+    "a-.md",
+    "a--b.md",
+    "../a.md",
+    "a/b.md",
+    "a#b.md",
+    "won't.md",
+    "a\u{200b}.md",
+    "e\u{301}cran.md",
+    "a-\u{301}b.md",
+    "straße.md",
+    "ﬁx.md",
+    "flow-a-.md",
+    "flow-a-B.md",
+    "flow-a\u{301}.md",
+    "a".repeat(98) + ".md",
+    "é".repeat(49) + ".md",
+    "flow-a-" + "a".repeat(91) + ".md",
+  ] {
+    expect refusal(file_entry(id, file))
+      == "entry 1, step \"{id}\": {json.quote(file)} isn't a file name"
+  }
+}
+
+test "a file may be in any script, and have 100 bytes" {
+  file = each("écran-noir.md", "2.md", "प्रिंटर-चालू.md", "電源.md", "a".repeat(97) + ".md")
+  expect refusal(file_entry("c", file)) == "accepted"
+}
+
+// What a name is cut, folded or composed at.
+const name_pieces: List<Text> = [
+  "e",
+  "É",
+  " ",
+  "'",
+  "\u{301}",
+  "\u{345}",
+  "ß",
+  "İ",
+  "ﬁ",
+  "ꭰ",
+  "\u{1100}",
+  "\u{1161}",
+  "½",
+  "?",
+  "A rather long run of words, to fill it",
+]
+
+// Gives each name that this title can make to a flow, with the title in each place in turn.
+fn expect_its_names_allowed(title: Str) {
+  if likeness.is_blank(title) { return }
+  for place in 0..4 {
+    var flows = sketch("a>b b"), own = copy title, other = entry("b", "Other")
+    match place {
+      0 => flows.flow_titles[0] = title
+      1 => flows.sources[1].title = title
+      2 => other = entry("b", title)
+      else => {
+        flows.chart.steps[1].screen.text = title
+        own = naming.title_from(title)
+      }
+    }
+
+    for file in naming.file_names([own, own, "{own} (2) (part 10)"]) {
+      entries = "{flow_entry(flows.flow_titles[0], file)}, {other}"
+      expect parse(`{"articles": [` + entries + "]}", flows) succeeds
+    }
+  }
+}
+
+test "a name is allowed even if its title has an apostrophe between a letter and its accent" {
+  expect_its_names_allowed("Cafe'\u{301} Wi-Fi")
+}
+
+test "any name that the program makes is allowed" (picks: List<u8>) {
+  expect_its_names_allowed(picks.map(pick => name_pieces[Int(pick) % name_pieces.size]).join(""))
 }

@@ -81,9 +81,12 @@ pub spec fn are_unlike(documents: [Document]) -> Bool {
   }
 }
 
-// The names are worked out from the titles alone, so they can't give away any more than those do.
-pub spec fn name_the_files(documents: [Document], pages: [Page]) -> Bool {
-  pages.map(page => page.file) == naming.file_names(documents.map(document => document.title))
+// The names are worked out from the titles and the plan alone, so they can't give away any more
+// than those do.
+pub spec fn name_the_files(documents: [Document], pages: [Page], plan: Plan) -> Bool {
+  names = pages.map(page => page.file)
+  names == naming.file_names(documents.map(document => document.title), plan.files)
+    and naming.are_as_given(names, plan.files)
 }
 
 // `origins` has the step of the export that each step of the reading is a copy of.
@@ -91,7 +94,7 @@ pub fn check(pages: [Page], reading: Reading, export: Export, plan: Plan, origin
   claim if succeeds {
     are_right(reading, export, plan)
       and are_unlike(reading.documents)
-      and name_the_files(reading.documents, pages)
+      and name_the_files(reading.documents, pages, plan)
   }
 
   documents = reading.documents
@@ -127,7 +130,7 @@ pub fn check(pages: [Page], reading: Reading, export: Export, plan: Plan, origin
     earlier_keys[key] = at
   }
 
-  names = naming.file_names(documents.map(document => document.title))
+  names = naming.file_names(documents.map(document => document.title), plan.files)
   if names != pages.map(page => page.file) {
     fail BadTitle { reason: "a file isn't named after its title" }
   }

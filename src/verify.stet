@@ -20,7 +20,7 @@ pub spec fn are_faithful(pages: [Page], export: Export, plan: Plan, limits: Limi
     and links.name_their_targets(pages, reading.documents)
     and titles.are_right(reading, export, plan)
     and titles.are_unlike(reading.documents)
-    and titles.name_the_files(reading.documents, pages)
+    and titles.name_the_files(reading.documents, pages, plan)
     and any origins: List<Size> {
       are_origins(origins, reading.chart, export.chart)
         and are_placed(reading, origins, export, plan)

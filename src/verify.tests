@@ -187,3 +187,17 @@ test "a planned step has an article, and is written nowhere else" {
     reason: "a planned step is written twice",
   }
 }
+
+test "a given file name has to be used, and only for its own article" {
+  flows = sketch("a")
+  limits = Limits { max_steps: 1, max_depth: 1 }
+  var plan = Plan {}
+  plan.files.all.add("flow-a.md")
+  expect verify(flows, limits, [ending("flow-a-2.md", "Flow a", "A")], plan) succeeds
+  expect verify(flows, limits, [ending("flow-a.md", "Flow a", "A")], plan) fails Mismatch { .. }
+
+  plan.files.all.add("mine.md")
+  plan.files.of_article[0] = "mine.md"
+  expect verify(flows, limits, [ending("mine.md", "Flow a", "A")], plan) succeeds
+  expect verify(flows, limits, [ending("flow-a-2.md", "Flow a", "A")], plan) fails Mismatch { .. }
+}
