@@ -8,10 +8,11 @@ pub fn Entry.is_case(self) -> Bool { @way is not none }
 
 // Each step of a chart is in just one article. `start` is the step of the first entry, unless two
 // flows start at the same step: then the second has no entries, and only links to the first.
-pub data Article { title: Text, start: Size, entries: List<Entry> }
+// If the program made up its title, `to_name` is the step of the export that it starts at.
+pub data Article { title: Text, start: Size, entries: List<Entry>, to_name: Size? = none }
 
-// An article as it's saved.
-pub data Page { file: Text, text: Text }
+// An article as it's saved and reported.
+pub data Page { file: Text, text: Text, to_name: Size? = none }
 
 pub type Count = Int where it >= 1
 

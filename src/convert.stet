@@ -53,7 +53,10 @@ fn lay_out(export: Export, plan: Plan, limits: Limits, min_shared: Count) -> Lis
 
     for index, part in parts.split(chart, entries, limits.max_steps) {
       part_title = if index == 0 { title } else { titles.add("{title} (part {index + 1})") }
-      article = Article { title: part_title, start: part[0].step, entries: part }
+      start = part[0].step
+      is_given = index == 0 and (flow is not none or export.sources[origins[head]].title == title)
+      to_name: Size? = if is_given { none } else { origins[start] }
+      article = Article { title: part_title, start, entries: part, to_name }
       if index == 0 and flow is some(at) { articles[at] = article } else { articles.push(article) }
     }
   }

@@ -135,4 +135,4 @@ fn describe_dead_end(export: Export, step: Size, way: Size) -> Text {
   }
 }
 
-fn quoted_id(export: Export, step: Size) -> Text { json.quote(export.sources[step].id) }
+pub fn quoted_id(export: Export, step: Size) -> Text { json.quote(export.sources[step].id) }

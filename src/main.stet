@@ -37,7 +37,7 @@ claim never uses files except [io.read, save]
 data Options {
   export_file: cli.File,  // the troubleshooter's export, in JSON
   folder: cli.File,       // a new or empty folder for the articles
-  plan: cli.File?,        // an editor's plan for the articles, in JSON
+  plan: cli.File?,        // a plan in JSON, which places, titles and names articles
   max_steps: Count = 20,  // the most steps in one article
   max_depth: Count = 2,   // the most levels of indented cases
 
@@ -94,15 +94,28 @@ fn save(folder: Path, pages: [Page]) {
   })
 }
 
-// Prints a line for each page and then for each finding, and nothing else.
-fn report(pages: [Page], found: [Finding], flows: Export) {
-  claim Console.print.calls.size == pages.size + found.size
+// A page whose title was made up, and the step of the export that it starts at.
+data Unnamed { file: Text, start: Size }
+
+fn left_to_name(pages: [Page]) -> List<Unnamed> {
+  pages.filter_map(page => Unnamed { file: page.file, start: try page.to_name })
+}
+
+fn Unnamed.describe(self, flows: Export) -> Text {
+  "to name: {@file} starts at step {findings.quoted_id(flows, @start)}"
+}
+
+// Prints a line for each page, then for each finding, then for each of `unnamed`, and nothing else.
+fn report(pages: [Page], found: [Finding], unnamed: [Unnamed], flows: Export) {
+  claim Console.print.calls.size == pages.size + found.size + unnamed.size
   claim before Console.print(line) {
     if Console.print.calls.size < pages.size {
       line == "wrote {pages[Console.print.calls.size].file}"
+    } else if found.get(Console.print.calls.size - pages.size) is some(finding) {
+      line == printf.replace_control_chars(finding.describe(flows))
     } else {
-      found.get(Console.print.calls.size - pages.size) is some(finding)
-        and line == printf.replace_control_chars(finding.describe(flows))
+      unnamed.get(Console.print.calls.size - pages.size - found.size) is some(page)
+        and line == printf.replace_control_chars(page.describe(flows))
     }
   }
 
@@ -118,6 +131,10 @@ fn report(pages: [Page], found: [Finding], flows: Export) {
     Console.print(printf.replace_control_chars(finding.describe(flows)))
   }
 
+  for page in unnamed {
+    Console.print(printf.replace_control_chars(page.describe(flows)))
+  }
+
   if Stdout.flush() is :failed(reason) {
     message = "the articles were saved, but the report couldn't be printed: {reason}"
     fail Failure { trouble: :not_printed, message }
@@ -130,9 +147,10 @@ fn run(options: Options) -> u8 {
   claim never uses Console except [report]
 
   // The report is of the pages that were saved, and of exactly the findings of the export that was
-  // read. The exit code says whether there are any.
-  claim before report(pages, found, flows) {
+  // read. The exit code says whether there are any. With a plan, it also has what's left to name.
+  claim before report(pages, found, unnamed, flows) {
     (any save(_, saved) returned _ { saved == pages })
+      and (if options.plan is none { unnamed.is_empty() } else { unnamed == left_to_name(pages) })
       and findings.are_exact(found, flows.chart)
       and any io.read(_, _) returned source {
         export.parse(source) returns parsed and parsed == flows
@@ -140,7 +158,7 @@ fn run(options: Options) -> u8 {
   }
 
   claim if succeeds {
-    any report(_, found, _) returned _ {
+    any report(_, found, _, _) returned _ {
       result == if found.is_empty() { 0 } else { 1 }
     }
   }
@@ -162,7 +180,8 @@ fn run(options: Options) -> u8 {
   }
 
   found = findings.find(flows.chart)
-  report(pages, found, flows)
+  unnamed = if options.plan is none { [] } else { left_to_name(pages) }
+  report(pages, found, unnamed, flows)
   if found.is_empty() { 0 } else { 1 }
 }
 

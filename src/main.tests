@@ -525,8 +525,10 @@ const network_entry = `{"start": "router", "title": "Check your connection", "fi
 
 test "links use a planned file, and what its article shares gets one of its own" with scenarios {
   with_tool(() => {
-    expect run_with_plan(no_sync, network_entry)
-      == CommandResult { stdout: "wrote no-sync.md\nwrote network.md\nwrote quit-the-app.md\n" }
+    expect run_with_plan(no_sync, network_entry) == CommandResult {
+      stdout: "wrote no-sync.md\nwrote network.md\nwrote quit-the-app.md\n"
+        + "to name: quit-the-app.md starts at step \"quit\"\n",
+    }
 
     expect read_file("out/no-sync.md") == """
       # No sync
@@ -563,7 +565,9 @@ test "other articles give way to a planned title and file, and its parts follow 
     entry = `{"start": "wipe1", "title": "START OVER", "file": "reset.md"}`
     expect run_with_plan(reset, entry, "--max-steps 4") == CommandResult {
       stdout: "wrote reset-2.md\nwrote no-sound.md\nwrote reset.md\n"
-        + "wrote start-over-part-2.md\nwrote start-over-2.md\n",
+        + "wrote start-over-part-2.md\nwrote start-over-2.md\n"
+        + "to name: start-over-part-2.md starts at step \"wipe5\"\n"
+        + "to name: start-over-2.md starts at step \"hold\"\n",
     }
 
     expect headings(["reset-2", "reset", "start-over-part-2", "start-over-2"])
@@ -589,9 +593,57 @@ test "an unreachable entry holds back its file, but not its title, and is still 
     expect run_with_plan(fax, entry) == CommandResult {
       exit_code: 1,
       stdout: "wrote no-sync.md\nwrote no-upload.md\nwrote quit-the-app-2.md\n"
-        + "unreachable: no flow leads to step \"fax\"\n",
+        + "unreachable: no flow leads to step \"fax\"\n"
+        + "to name: quit-the-app-2.md starts at step \"quit\"\n",
     }
 
     expect headings(["quit-the-app", "quit-the-app-2"]) == ["Quit the app"]
+  })
+}
+
+test "a plan with no entries only adds the titles that are left to name" with scenarios {
+  with_tool(() => {
+    answers = `"answers": [{"label": "Always", "next": "erase"},`
+      + `{"label": "In one app", "next": "update"}, {"label": "On calls", "next": "call"}]`
+
+    slow = """
+      \{"flows": [
+        \{"title": "Phone is slow", "start": "slow"}, \{"title": "Phone freezes", "start": "freeze"}
+      ], "steps": [
+        \{"id": "slow", "kind": "question", "text": "When is it slow?", {answers}},
+        \{"id": "freeze", "kind": "question", "text": "When does it freeze?", {answers}},
+        {ending_from("erase", `"text": "Erase everything.", "warnings": ["Back up first."]`)},
+        {ending_from("update", `"text": "\u200b\nUpdate the app. It's free."`)},
+        {ending_from("call", `"text": "Take out the SIM.", "title": "Calls"`)}
+      ]}
+      """
+
+    wrote = "wrote phone-is-slow.md\nwrote phone-freezes.md\n"
+      + "wrote next-steps.md\nwrote update-the-app.md\nwrote calls.md\n"
+
+    expect run_with_plan(slow, "") == CommandResult {
+      stdout: wrote
+        + "to name: next-steps.md starts at step \"erase\"\n"
+        + "to name: update-the-app.md starts at step \"update\"\n",
+    }
+
+    expect run_command("export.json plain") == CommandResult { stdout: wrote }
+  })
+}
+
+test "a later part is left to name, even if its step's title is the same" with scenarios {
+  with_tool(() => {
+    titled = lamp.replace(`"id": "b"`, `"id": "b", "title": "Lamp (part 2)"`)
+    expect run_with_plan(titled, "", "--max-steps 1").stdout
+      == "wrote lamp.md\nwrote lamp-part-2.md\nto name: lamp-part-2.md starts at step \"b\"\n"
+  })
+}
+
+test "an id that's left to name is quoted as in a finding" with scenarios {
+  with_tool(() => {
+    odd = lamp.replace(`"b"`, `"b\"\n\u009b\u202e"`).replace(`"ending"`, `"instruction"`)
+    lines = run_with_plan(odd, "", "--max-steps 1").stdout.lines()
+    id = lines[2].trim_prefix("dead end: step ").trim_suffix(" leads nowhere")
+    expect lines[3..] == ["to name: lamp-part-2.md starts at step {id}"]
   })
 }

@@ -19,7 +19,11 @@ pub fn write(chart: Chart, articles: [Article], given: GivenNames = GivenNames {
   files = naming.file_names(articles.map(article => article.title), given)
   var writer = Writer { chart, articles, files, places: find_places(chart, articles) }
   writer.anchored = writer.find_anchored()
-  List.filled_by(articles.size, at => Page { file: writer.files[at], text: writer.page(at) })
+  List.filled_by(articles.size, at => Page {
+    file: writer.files[at],
+    text: writer.page(at),
+    to_name: articles[at].to_name,
+  })
 }
 
 fn find_places(chart: Chart, articles: [Article]) -> Map<Size, Place> {

@@ -24,6 +24,7 @@ pub spec fn are_faithful(pages: [Page], export: Export, plan: Plan, limits: Limi
     and any origins: List<Size> {
       are_origins(origins, reading.chart, export.chart)
         and are_placed(reading, origins, export, plan)
+        and titles.are_marked(pages, reading, origins, export, plan)
     }
 }
 
@@ -49,6 +50,9 @@ pub fn verify(export: Export, limits: Limits, pages: [Page], plan: Plan = Plan {
 
   titles.check(pages, reading, export, plan, origins) catch e { fail Mismatch { reason: e.reason } }
   check_places(reading, origins, export, plan)
+  titles.check_marks(pages, reading, origins, export, plan) catch e {
+    fail Mismatch { reason: e.reason }
+  }
 }
 
 // Each planned article begins with its step, and that step is written nowhere else.

@@ -79,11 +79,11 @@ test "articles can't have each other's flow titles" {
 }
 
 // Flow a goes on to step b, in an article that has this title and file.
-fn title_verdict(flows: Export, title: Str, file: Str) -> Text {
+fn title_verdict(flows: Export, title: Str, file: Str, to_name: Size? = 1) -> Text {
   warnings = flows.chart.steps[1].screen.warnings.map(text => "**Warning:** {text}\\\n   ")
   pages = [
     Page { file: "flow-a.md", text: "# Flow a\n\n1. A *Continue with [{title}]({file}).*\n" },
-    ending(file, title, warnings.join("") + "B"),
+    Page { ..ending(file, title, warnings.join("") + "B"), to_name },
   ]
 
   verify(flows, Limits { max_steps: 1, max_depth: 1 }, pages) catch e { return e.reason }
@@ -200,4 +200,24 @@ test "a given file name has to be used, and only for its own article" {
   plan.files.of_article[0] = "mine.md"
   expect verify(flows, limits, [ending("mine.md", "Flow a", "A")], plan) succeeds
   expect verify(flows, limits, [ending("flow-a-2.md", "Flow a", "A")], plan) fails Mismatch { .. }
+}
+
+const mislisted = "the list of what's left to name is wrong"
+
+test "a made-up title has to be left to name, at its article's first step" {
+  var flows = sketch("a>b b")
+  expect title_verdict(flows, "B", "b.md", to_name: none) == mislisted
+  expect title_verdict(flows, "B", "b.md", to_name: 0) == mislisted
+  flows.sources[1].title = "B"
+  expect title_verdict(flows, "B", "b.md", to_name: none) == "passed"
+  expect title_verdict(flows, "Flow a (part 2)", "flow-a-part-2.md", to_name: none) == mislisted
+  flows.sources[1].title = "Flow a"
+  expect title_verdict(flows, "Flow a (2)", "flow-a-2.md", to_name: none) == mislisted
+}
+
+test "a flow's article isn't left to name" {
+  pages = [Page { ..ending("flow-a.md", "Flow a", "A"), to_name: 0 }]
+  expect verify(sketch("a"), Limits { max_steps: 1, max_depth: 1 }, pages) fails Mismatch {
+    reason: "the list of what's left to name is wrong",
+  }
 }
