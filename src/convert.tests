@@ -169,7 +169,7 @@ test "titles are numbered in the order written, and parts build on the final tit
     source.title = if rng.below(2) == 0 { name } else { name.upper_ascii().replace(" ", "\n") }
   }
 
-  var expected = copy flows.flow_titles
+  var expected = copy flows.flow_titles, are_made_up = flows.flow_titles.map(_ => false)
   for id in ids[flows.flow_titles.size..] {
     name = if id.cut_text(" (part ") is (whole, some(rest)) {
       "{expected[ids.find(whole) else panic("a first part comes first")]} (part {rest}"
@@ -178,10 +178,14 @@ test "titles are numbered in the order written, and parts build on the final tit
         else panic("each step has a title")
     }
 
-    expected.push(plainly_numbered(name, expected))
+    title = plainly_numbered(name, expected)
+    are_made_up.push(id.contains(" (part ") or title != name)
+    expected.push(title)
   }
 
   expect titles_of(flows, max_steps) == expected
+  pages = convert(flows, Limits { max_steps, max_depth: 2 }, min_shared: 1)
+  expect pages.map(page => page.to_name is not none) == are_made_up
 }
 
 // What a text can be trimmed or cut at, or that shows as nothing.

@@ -7,7 +7,7 @@ slow or overflow the stack.
 import os
 import re
 
-from following import Article, Link, Paragraph, check, make_export, random_export
+from following import Article, Link, Paragraph, check, make_export, random_export, random_plan
 
 TEXT = r"(?:\\[^\n]|<br>|[^\\*<\n])+?"
 PARAGRAPH = re.compile(
@@ -60,7 +60,9 @@ def read_folder(folder):
 AWKWARD = ["", "", "1. ", "- ", "*Stop here.* ", "**Warning:** ", "a\n\n", "[x](y.md) ", "\\", "<br>", "é&lt;"]
 for seed in range(200):
     print("seed", seed)
-    check(read_folder, *random_export(seed, lambda rng: rng.choice(AWKWARD)))
+    export, *limits = random_export(seed, lambda rng: rng.choice(AWKWARD))
+    check(read_folder, export, *limits)
+    check(read_folder, export, *limits, plan=random_plan(seed, export))
 
 N = 30_000
 LARGE = {
@@ -90,3 +92,7 @@ assert titles >= {"Call us", *(f"Call us ({number})" for number in range(2, N //
 
 print("branches that keep rejoining, with a --min-shared that nothing reaches")
 check(read_folder, make_export([[at + 1, at + 1] for at in range(N)] + [[]]), min_shared=10**9)
+
+print("a plan with an entry for every third step")
+plan = [{"start": str(at), "title": f"Retry {at}", "file": f"retry-{at + 3}.md"} for at in range(1, N, 3)]
+check(read_folder, make_export(*LARGE["a ladder of retries"]), plan=plan)

@@ -83,15 +83,47 @@ def check_next_steps(titles_and_first_steps):
             assert not title.startswith("Next steps"), title
 
 
-def check(read_folder, export, max_steps=20, max_depth=2, min_shared=4):
-    """`read_folder` returns the Article for each file name. So does this."""
+def check_plan(plan, export, articles, seen, written):
+    """Returns how many articles were planned. `seen` has each step's id with each place that it's at."""
+    places = {}
+    for step_id, place in seen:
+        places.setdefault(step_id, []).append(place)
+    flow_names = {flow["title"]: name for flow, name in zip(export["flows"], written)}
+    count = 0
+    for entry in plan:
+        if "flow" in entry:
+            assert flow_names[entry["flow"]] == entry["file"], entry
+        elif entry["start"] in places:
+            name = written[len(flow_names) + count]
+            count += 1
+            assert places[entry["start"]] == [(name, 0)], entry
+            assert articles[name].title == entry["title"] and name == entry.get("file", name), entry
+        else:
+            assert entry.get("file") not in articles, entry
+    return count
+
+
+def findings(report):
+    return re.findall("^(?:unreachable|dead end):.*", report, re.MULTILINE)
+
+
+def run_program(*options):
+    shutil.rmtree("articles", ignore_errors=True)
+    return subprocess.run([os.environ["PROGRAM"], "export.json", "articles", *options], capture_output=True, text=True)
+
+
+def check(read_folder, export, max_steps=20, max_depth=2, min_shared=4, plan=None):
+    """`read_folder` returns the Article for each file name. So does this. `plan` is a list of entries."""
     with open("export.json", "w") as file:
         json.dump(export, file)
-    shutil.rmtree("articles", ignore_errors=True)
     options = [f"--max-steps={max_steps}", f"--max-depth={max_depth}", f"--min-shared={min_shared}"]
-    run = subprocess.run([os.environ["PROGRAM"], "export.json", "articles", *options], capture_output=True, text=True)
-    has_findings = re.search("^(unreachable|dead end):", run.stdout, re.MULTILINE) is not None
-    assert run.returncode == int(has_findings), run.stderr
+    run = run_program(*options)
+    found = findings(run.stdout)
+    if plan is not None:
+        with open("plan.json", "w") as file:
+            json.dump({"articles": plan}, file)
+        run = run_program(*options, "--plan=plan.json")
+    assert run.returncode == int(bool(found)), run.stderr
 
     articles = read_folder("articles")
     for article in articles.values():
@@ -133,7 +165,12 @@ def check(read_folder, export, max_steps=20, max_depth=2, min_shared=4):
 
     first_steps = {name: steps[step_id] for step_id, (name, at) in seen if at == 0}
     written = re.findall("^wrote (.*)$", run.stdout, re.MULTILINE)
-    check_next_steps((articles[name].title, first_steps[name]) for name in written[len(export["flows"]) :])
+    others = written[len(export["flows"]) + check_plan(plan or [], export, articles, seen, written) :]
+    check_next_steps((articles[name].title, first_steps[name]) for name in others)
+
+    # No step here has a title, so all the others' titles are made up. The findings are those without a plan.
+    to_name = [f'to name: {name} starts at step "{first_steps[name]["id"]}"' for name in others if plan is not None]
+    assert run.stdout.split("\n") == [f"wrote {name}" for name in written] + found + to_name + [""]
     return articles
 
 
@@ -164,3 +201,19 @@ def random_export(seed, words):
     ways = [[target(at) for _ in range(rng.choice([0, 1, 1, 1, 1, 2, 2, 2, 4, 8]))] for at in range(size - 1)] + [[]]
     export = make_export(ways, [0, *rng.choices(range(size), k=rng.randrange(4))], lambda: words(rng))
     return export, rng.choice([1, 4, 10, 20, 999]), rng.randint(1, 4), rng.choice([1, 2, 4, 12])
+
+
+def random_plan(seed, export):
+    """Entries for some steps and flows. Their titles and files are often ones that other articles would get."""
+    rng = random.Random(seed)
+    ids = [step["id"] for step in export["steps"]]
+    starts = {flow["start"] for flow in export["flows"]}
+    files = [f"step-{id}.md" for id in ids] + ["flow-0.md", "flow-1.md", "flow-0-part-2.md", "next-steps.md", "écran.md"]
+    rng.shuffle(files)
+    plan = [{"flow": flow["title"], "file": files.pop()} for flow in export["flows"] if rng.random() < 0.5]
+    share = rng.choice([0, 0.05, 0.2, 1])
+    for id, number in zip(ids, rng.sample(ids, len(ids))):
+        if id not in starts and rng.random() < share:
+            plan.append({"start": id, "title": f"STEP {number}"} | ({"file": files.pop()} if rng.random() < 0.5 else {}))
+    rng.shuffle(plan)
+    return plan
