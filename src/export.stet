@@ -84,7 +84,9 @@ spec fn is_position_of(position: Size?, id: Text?, all: [StepJson]) -> Bool {
     and every at, step in all { (id == step.id) == (position == at) }
 }
 
-spec fn is_tidied(text: Str, given: Str) -> Bool { tidy(given) returns tidied and text == tidied }
+pub spec fn is_tidied(text: Str, given: Str) -> Bool {
+  tidy(given) returns tidied and text == tidied
+}
 
 pub fn parse(source: [u8]) -> Export {
   claim if succeeds { is_read_from(result, source) and result.chart.is_whole() }

@@ -13,19 +13,26 @@ import ./findings { Finding }
 import ./plan { Plan }
 import ./verify
 
-// What's saved is faithful to the export that the command line names, under the limits that it
-// gives, and goes in the folder that it names.
+// What's saved is faithful to the export and any plan that the command line names, under the limits
+// that it gives, and goes in the folder that it names.
 claim before save(folder, pages) {
   any cli.read<Options>(_, _, _, _, _) returned options {
     folder == options.folder.path() and any io.read(path, _) returned source {
       path == options.export_file.path()
         and export.parse(source) returns flows
         and export.is_read_from(flows, source)
-        and any chosen: Plan {
-          verify.are_faithful(pages, flows, chosen, Limits {
-            max_steps: options.max_steps,
-            max_depth: options.max_depth,
+        and any read_plan(_, _) returned chosen {
+          (if options.plan is some(file) {
+            any io.read(plan_path, _) returned plan_source {
+              plan_path == file.path() and plan.is_read_from(chosen, plan_source, flows)
+            }
+          } else {
+            chosen == Plan {}
           })
+            and verify.are_faithful(pages, flows, chosen, Limits {
+              max_steps: options.max_steps,
+              max_depth: options.max_depth,
+            })
         }
     }
   }
@@ -64,7 +71,8 @@ fn read_export(file: cli.File) -> Export {
   }
 }
 
-fn read_plan(file: cli.File, flows: Export) -> Plan {
+fn read_plan(given: cli.File?, flows: Export) -> Plan {
+  file = given else return Plan {}
   source = io.read(file.path()) catch e { fail Failure { trouble: :bad_input, message: "{e}" } }
   plan.parse(source, flows) catch e {
     fail Failure { trouble: :bad_input, message: "{file.text()}: {e.message}" }
@@ -142,8 +150,10 @@ fn report(pages: [Page], found: [Finding], unnamed: [Unnamed], flows: Export) {
 }
 
 fn run(options: Options) -> u8 {
-  // There's one export and one folder, so the claims here and above are about the same ones.
-  claim io.read.calls.size <= 1 and save.calls.size <= 1 and report.calls.size <= 1
+  // There's one export, at most one plan and one folder, so the claims here and above are about the
+  // same ones.
+  claim io.read.calls.size <= if options.plan is none { 1 } else { 2 }
+  claim read_plan.calls.size <= 1 and save.calls.size <= 1 and report.calls.size <= 1
   claim never uses Console except [report]
 
   // The report is of the pages that were saved, and of exactly the findings of the export that was
@@ -152,8 +162,10 @@ fn run(options: Options) -> u8 {
     (any save(_, saved) returned _ { saved == pages })
       and (if options.plan is none { unnamed.is_empty() } else { unnamed == left_to_name(pages) })
       and findings.are_exact(found, flows.chart)
-      and any io.read(_, _) returned source {
-        export.parse(source) returns parsed and parsed == flows
+      and any io.read(path, _) returned source {
+        path == options.export_file.path()
+          and export.parse(source) returns parsed
+          and parsed == flows
       }
   }
 
@@ -169,7 +181,7 @@ fn run(options: Options) -> u8 {
   }
 
   flows = read_export(options.export_file)
-  chosen = if options.plan is some(file) { read_plan(file, flows) } else { Plan {} }
+  chosen = read_plan(options.plan, flows)
   limits = Limits { max_steps: options.max_steps, max_depth: options.max_depth }
   pages = convert.convert(flows, limits, options.min_shared, chosen) catch e {
     fail Failure { trouble: :bug, message: "nothing was saved, because of a bug: {e.reason}" }

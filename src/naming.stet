@@ -9,9 +9,8 @@ const max_title_characters = 60
 
 // Makes a title from the first sentence of a step's text, for when the export gives none.
 pub fn title_from(text: Str) -> Text {
-  line = text.split('\n').first_where(line => not is_blank(line))
-    else panic("an export has no blank text")
-
+  // An export has no blank text, but the proofs about titles cover any text at all.
+  line = text.split('\n').first_where(line => not is_blank(line)) else return text
   sentence = first_sentence(line)
   words = unicode.split_suffix_where(sentence, c => c == '.' or c.is_space()).0
   start = unicode.first_graphemes(words, max_title_characters)
@@ -78,6 +77,9 @@ pub fn file_names(titles: [Text], given: GivenNames = GivenNames {}) -> List<Tex
 
   var taken = copy given.all, last_suffix = Map<Text, Int>(), names = List<Text>()
   for at, title in titles {
+    invariant names.size == at and are_as_given(names, given)
+    invariant every name in given.all { taken.has(name) }
+
     if given.of_article.get(at) is some(name) {
       names.push(name)
       continue

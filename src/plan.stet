@@ -19,21 +19,64 @@ data EntryJson { start: Text?, flow: Text?, title: Text?, file: Text? }
 
 PlanJson is Json
 
+// The plan has all that its entries ask for, and no article or file name that they don't.
+pub spec fn is_read_from(plan: Plan, source: [u8], flows: Export) -> Bool {
+  json.decode_strict<PlanJson>(source) returns given
+    and (every entry in given.articles { is_kept(entry, plan, flows) })
+    and adds_nothing(plan, given.articles, flows)
+}
+
+spec fn is_kept(entry: EntryJson, plan: Plan, flows: Export) -> Bool {
+  opaque
+
+  (if entry.file is some(file) { plan.files.all.has(file) })
+    and (if entry.flow is some(title) {
+      entry.file is not none and any flow, flow_title in flows.flow_titles {
+        title_key(flow_title) == title_key(title) and plan.files.of_article.get(flow) == entry.file
+      }
+    })
+    and if entry.start is some(id) {
+      any step, source in flows.sources {
+        source.id == id
+          and if routes.is_reachable(flows.chart, step) { has_article(entry, plan, flows) }
+      }
+    }
+}
+
+spec fn has_article(entry: EntryJson, plan: Plan, flows: Export) -> Bool {
+  any number, planned in plan.articles {
+    is_for(planned, entry, flows)
+      and plan.files.of_article.get(flows.flow_titles.size + number) == entry.file
+  }
+}
+
+spec fn is_for(planned: Planned, entry: EntryJson, flows: Export) -> Bool {
+  source = flows.sources.get(planned.start) else return false
+  title = entry.title else return false
+  entry.start == source.id and export.is_tidied(planned.title, title)
+}
+
+spec fn adds_nothing(plan: Plan, entries: [EntryJson], flows: Export) -> Bool {
+  (every planned in plan.articles {
+    routes.is_reachable(flows.chart, planned.start)
+      and any entry in entries { is_for(planned, entry, flows) }
+  })
+    and every at, file in plan.files.of_article {
+      at < flows.flow_titles.size + plan.articles.size
+        and any entry in entries { entry.file == file }
+    }
+}
+
 pub fn parse(source: [u8], flows: Export) -> Plan {
+  claim if succeeds { is_read_from(result, source, flows) }
+
   given = json.decode_strict<PlanJson>(source) catch e { fail BadPlan { message: "{e}" } }
-  reached = routes.reachable_steps(flows.chart)
   var checker = Checker(flows), plan = Plan {}
   for at, entry in given.articles {
-    {
-      article = plan.place(entry, flows, reached, edit checker)
-      if entry.file is some(file) {
-        if not is_file_name(file, flows, given.articles) {
-          fail Mistake { reason: "{json.quote(file)} isn't a file name" }
-        }
+    invariant checker.is_for(flows) and adds_nothing(plan, given.articles, flows)
+    invariant every earlier in 0..at { is_kept(given.articles[earlier], plan, flows) }
 
-        plan.give_file(article, file)
-      }
-    } catch e {
+    plan.add(entry, given.articles, flows, edit checker) catch e {
       fail BadPlan { message: "entry {at + 1}{entry.subject()}: {e.reason}" }
     }
   }
@@ -48,27 +91,43 @@ fn EntryJson.subject(self) -> Text {
   if @flow is some(title) { ", flow {json.quote(title)}" } else { "" }
 }
 
-// Returns the position of the entry's article, or none if it gets no article.
-fn Plan.place(
+// `entries` is all of the plan's, this one among them.
+fn Plan.add(
   edit self,
   entry: EntryJson,
+  entries: [EntryJson],
   flows: Export,
-  reached: Set<Size>,
   edit checker: Checker,
-) -> Size? {
-  id = entry.start else {
-    flow = checker.check_flow(entry)
-    if @files.of_article.has(flow) { fail Mistake { reason: "it is planned twice" } }
-    return flow
+) {
+  proved require checker.is_for(flows), entries.has(entry), adds_nothing(self, entries, flows)
+  claim if succeeds {
+    checker.is_for(flows) and adds_nothing(self, entries, flows) and is_kept(entry, self, flows)
   }
 
-  planned = checker.check_step(id, entry)
-  if not reached.has(planned.start) { return none }
-  @articles.push(planned)
-  flows.flow_titles.size + @articles.size - 1
-}
+  claim if succeeds {
+    every other in entries {
+      if is_kept(other, old self, flows) { is_kept(other, self, flows) }
+    }
+  }
 
-fn Plan.give_file(edit self, article: Size?, file: Str) {
+  var article: Size? = none
+  if entry.start is some(id) {
+    planned = checker.check_step(id, entry)
+    if checker.reached.has(planned.start) {
+      article = flows.flow_titles.size + @articles.size
+      @articles.push(planned)
+    }
+  } else {
+    flow = checker.check_flow(entry)
+    if @files.of_article.has(flow) { fail Mistake { reason: "it is planned twice" } }
+    article = flow
+  }
+
+  file = entry.file else return
+  if not is_file_name(file, flows, entries) {
+    fail Mistake { reason: "{json.quote(file)} isn't a file name" }
+  }
+
   if not @files.all.add(file) {
     fail Mistake { reason: "another article has this file name" }
   }
@@ -93,12 +152,24 @@ type Checker {
   steps: Map<Text, Size> = Map(),  // by their ids
   flows: Map<Text, Size> = Map(),  // by their titles' keys
   flow_starts: Set<Size>,
+  reached: Set<Size>,
   planned_steps: Set<Size> = Set(),
   planned_title_keys: Set<Text> = Set(),
 }
 
+spec fn Checker.is_for(self, flows: Export) -> Bool {
+  (every id, at in @steps { flows.sources.get(at)?.id == id })
+    and (every key, at in @flows {
+      flows.flow_titles.get(at) is some(title) and title_key(title) == key
+    })
+    and every at: Size { @reached.has(at) == routes.is_reachable(flows.chart, at) }
+}
+
 fn Checker.new(flows: Export) -> Checker {
-  var checker = Checker { flow_starts: Set.of(flows.chart.starts) }
+  claim result.is_for(flows)
+
+  reached = routes.reachable_steps(flows.chart)
+  var checker = Checker { flow_starts: Set.of(flows.chart.starts), reached }
   for at, source in flows.sources { checker.steps[source.id] = at }
   for at, title in flows.flow_titles { checker.flows[title_key(title)] = at }
   checker

@@ -60,16 +60,19 @@ spec fn are_placed(reading: Reading, origins: [Size], export: Export, plan: Plan
   opaque
 
   every number, planned in plan.articles {
-    is_placed(planned.start, export.flow_titles.size + number, reading, origins)
+    begins_at(planned.start, export.flow_titles.size + number, reading, origins)
+      and every at, origin in origins {
+        if origin == planned.start {
+          reading.chart.starts.get(export.flow_titles.size + number) == at
+        }
+      }
   }
 }
 
-spec fn is_placed(step: Size, article: Int, reading: Reading, origins: [Size]) -> Bool {
+spec fn begins_at(step: Size, article: Int, reading: Reading, origins: [Size]) -> Bool {
   document = reading.documents.get(article) else return false
   first = reading.chart.starts.get(article) else return false
-  document.redirect is none
-    and first < origins.size
-    and every at, origin in origins { (origin == step) == (at == first) }
+  document.redirect is none and origins.get(first) == step
 }
 
 fn check_places(reading: Reading, origins: [Size], export: Export, plan: Plan) {
@@ -77,6 +80,12 @@ fn check_places(reading: Reading, origins: [Size], export: Export, plan: Plan) {
 
   var first_steps = Map<Size, Size>()
   for number, planned in plan.articles {
+    invariant every earlier in 0..number {
+      begins_at(plan.articles[earlier].start, export.flow_titles.size + earlier, reading, origins)
+        and first_steps.get(plan.articles[earlier].start)
+          == reading.chart.starts.get(export.flow_titles.size + earlier)
+    }
+
     article = export.flow_titles.size + number
     first = reading.chart.starts[article]
     if reading.documents[article].redirect is not none or origins[first] != planned.start {
@@ -88,6 +97,10 @@ fn check_places(reading: Reading, origins: [Size], export: Export, plan: Plan) {
   }
 
   for at, origin in origins {
+    invariant every earlier in 0..at {
+      if first_steps.get(origins[earlier]) is some(first) { earlier == first }
+    }
+
     if first_steps.get(origin) is some(first) and at != first {
       fail Mismatch { reason: "a planned step is written twice" }
     }
