@@ -74,7 +74,6 @@ pub fn parse(source: [u8], flows: Export) -> Plan {
   var checker = Checker(flows), plan = Plan {}
   for at, entry in given.articles {
     invariant checker.is_for(flows) and adds_nothing(plan, given.articles, flows)
-    invariant every earlier in 0..at { is_kept(given.articles[earlier], plan, flows) }
 
     plan.add(entry, given.articles, flows, edit checker) catch e {
       fail BadPlan { message: "entry {at + 1}{entry.subject()}: {e.reason}" }

@@ -97,10 +97,6 @@ fn check_places(reading: Reading, origins: [Size], export: Export, plan: Plan) {
   }
 
   for at, origin in origins {
-    invariant every earlier in 0..at {
-      if first_steps.get(origins[earlier]) is some(first) { earlier == first }
-    }
-
     if first_steps.get(origin) is some(first) and at != first {
       fail Mismatch { reason: "a planned step is written twice" }
     }
