@@ -106,6 +106,14 @@ fn save(folder: Path, pages: [Page]) {
 data Unnamed { file: Text, start: Size }
 
 fn left_to_name(pages: [Page]) -> List<Unnamed> {
+  claim every page in pages {
+    if page.to_name is some(start) { result.has(Unnamed { file: page.file, start }) }
+  }
+
+  claim every listed in result {
+    any page in pages { page.file == listed.file and page.to_name == listed.start }
+  }
+
   pages.filter_map(page => Unnamed { file: page.file, start: try page.to_name })
 }
 
