@@ -53,7 +53,9 @@ data Options {
   min_shared: Count = 4,
 }
 
-Options is cli.Cli { export_file as "EXPORT", folder as "FOLDER" }
+Options is cli.Cli {
+  export_file as "EXPORT", folder as "FOLDER", plan as "--plan FILE"
+}
 
 table Trouble | exit_code: u8 {
   bad_input   | 2

@@ -19,7 +19,7 @@ data EntryJson { start: Text?, flow: Text?, title: Text?, file: Text? }
 
 PlanJson is Json
 
-// The plan has all that its entries ask for, and no article or file name that they don't.
+// The plan has all that its entries ask for, and its articles and their names all come from those.
 pub spec fn is_read_from(plan: Plan, source: [u8], flows: Export) -> Bool {
   json.decode_strict<PlanJson>(source) returns given
     and (every entry in given.articles { is_kept(entry, plan, flows) })
