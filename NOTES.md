@@ -1,9 +1,9 @@
 # Notes
 
 ## Open questions
-- Should other articles give way to the title of a planned step that no flow leads to? Today they don't,
-  since it gets no article, and the ticket holds back only its `file`. So if that entry has no `file`,
-  another article may get the name that its title used to make.
+- May a step that a link leads to lose its warnings, if that link only loops back from later in the same
+  range? Today it keeps them, as any linked step does under rule 3, since the reader doesn't come to it
+  from the step above, and the link may scroll the range's warnings out of sight.
 
 ## Rules that must always hold
 1. Whatever I answer, the articles lead me through the same instructions, in the same order, as the
@@ -22,6 +22,7 @@
    that I gave.
 8. A plan never changes the findings, or the warnings and instructions that any answers lead me through.
 9. With a plan, every made-up title has its "to name" line.
+10. A warning's range names only steps of its own article that have that warning in the export.
 
 ## Other rules
 - An export is refused if it has an unknown field, no flows, two steps with one id, a question with two
@@ -40,6 +41,11 @@
 - A step follows the one above it. Anywhere else, the article says where to go, or says "Stop here."
 - Links are relative, and a link to a step needs the `<a id>` anchor that the step has for it. The help
   center is assumed to give headings no ids.
+- A step's warnings are left out if it's written right under an instruction that leads to it and has the
+  same ones: the whole list, exactly and in order, once they're trimmed. Each warning of the first such
+  step then has the range in plain text, as in "Warning (steps 1 to 3):" or "Warning (steps 1a and 1b):".
+  For rules 3 and 8, those are the warnings of every step in the range.
+- A step that a link leads to always shows its warnings, so a range ends above it, and it may begin another.
 - Indented steps are labeled 3a, 3b and so on. A case's only step shares its line if it's a plain one.
 - A branch is indented if it has at most five steps and fits the limits. A question's only branch of
   more than one step is its main line, and isn't indented unless other branches meet after it.
@@ -57,7 +63,8 @@
   five steps and that nobody comes back from becomes an article.
 - What's still too long is cut between numbered steps into "Title", "Title (part 2)" and so on.
 - A planned article is laid out as one more flow, after the export's and in the plan's order, so its step
-  is written nowhere else. If no flow leads to the step, the entry only holds back its `file`.
+  is written nowhere else. If no flow leads to the step, the entry holds back its `file`, and not its
+  title, so another article may get that title and the name that it makes.
 - A plan is refused at its first wrong entry, which is named by its position, counting from 1. As in an
   export, a null is a missing field. A `start` or a `file` isn't trimmed.
 - An article that isn't a flow's or planned takes its first step's `title`, or else that step's first
