@@ -601,6 +601,30 @@ test "an unreachable entry holds back its file, but not its title, and is still 
   })
 }
 
+test "another article may get an unreachable entry's title, and the name that it makes"
+    with scenarios {
+  with_tool(() => {
+    support = """
+      \{"flows": [\{"title": "Paper jam", "start": "cancel"}, \{"title": "Noise", "start": "stop"}],
+       "steps": [
+        \{"id": "cancel", "kind": "instruction", "text": "Cancel the job.", "next": "note"},
+        \{"id": "stop", "kind": "instruction", "text": "Press Stop.", "next": "note"},
+        \{"id": "note", "kind": "instruction", "text": "Note the serial number.", "next": "call",
+         "title": "Contact support"},
+        \{"id": "call", "kind": "ending", "text": "Call us."},
+        \{"id": "fax", "kind": "ending", "text": "Send us a fax."}
+      ]}
+      """
+
+    entry = `{"start": "fax", "title": "Contact support"}`
+    expect run_with_plan(support, entry, "--min-shared 2") == CommandResult {
+      exit_code: 1,
+      stdout: "wrote paper-jam.md\nwrote noise.md\nwrote contact-support.md\n"
+        + "unreachable: no flow leads to step \"fax\"\n",
+    }
+  })
+}
+
 test "a plan with no entries only adds the titles that are left to name" with scenarios {
   with_tool(() => {
     answers = `"answers": [{"label": "Always", "next": "erase"},`
