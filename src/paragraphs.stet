@@ -11,9 +11,16 @@ pub data Paragraph {
   label: Text = "",
   anchor: Text? = none,
   warnings: List<Text> = [],
+  scope: Scope = :this_step,
   text: Text = "",
   direction: Direction? = none,
 }
+
+// Which steps a paragraph's warnings are written for.
+pub type Scope =
+  | this_step
+  | through(Text)  // They have a range, from this step to the one with that label.
+  | covered        // They aren't written here, but in a range that begins above.
 
 pub type Direction = stop | dead_end | follow(Link)
 
@@ -42,13 +49,23 @@ pub fn parse(page: Str) -> Document {
   }
 
   var paragraphs = List<Paragraph>(), latest = Label { number: 0 }
+  var range_end: Text? = none  // The last label of a range that hasn't ended yet.
   while input.eat("\n\n") {
-    paragraph = parse_paragraph(edit input, edit latest)
+    var paragraph = parse_paragraph(edit input, edit latest)
 
     // A case opens one more level, and a step can only be on a level that's open.
     open_depth = paragraphs.last()?.depth else 0
     if paragraph.depth > open_depth + (if paragraph.answer is none { 0 } else { 1 }) {
       fail input.error("this is indented too far")
+    }
+
+    if range_end is not none {
+      if not paragraph.warnings.is_empty() { fail input.error("this has warnings inside a range") }
+      paragraph.warnings = paragraphs[paragraphs.size - 1].warnings
+      paragraph.scope = :covered
+      if range_end == paragraph.label { range_end = none }
+    } else if paragraph.scope is :through(last) {
+      range_end = last
     }
 
     paragraphs.push(paragraph)
@@ -69,6 +86,13 @@ fn letters_after(letters: Str) -> Text {
   last = letters.bytes.last() else return "a"
   front = letters[..letters.size - 1]
   if last == 'z' { letters_after(front) + "a" } else { "{front}{Char(last + 1)}" }
+}
+
+// The label of a step that's right under this one.
+fn label_after(label: Str) -> Text {
+  if label.to_int() is some(number) { return "{number + 1}" }
+  number_end = label.skip(0, digits)
+  label[..number_end] + letters_after(label[number_end..])
 }
 
 fn parse_paragraph(edit input: Scanner, edit latest: Label) -> Paragraph {
@@ -112,7 +136,14 @@ fn parse_step(edit input: Scanner, take paragraph: Paragraph, margin: Size) -> P
     paragraph.anchor = anchor
   }
 
-  while input.eat("**Warning:** ") {
+  while input.eat("**Warning") {
+    scope = parse_scope(edit input, paragraph.label)
+    if not paragraph.warnings.is_empty() and scope != paragraph.scope {
+      fail input.error("this step's warnings have different ranges")
+    }
+
+    paragraph.scope = scope
+    expect_text(edit input, ":** ")
     paragraph.warnings.push(parse_text(edit input))
     expect_text(edit input, "\\\n" + " ".repeat(margin))
   }
@@ -120,6 +151,18 @@ fn parse_step(edit input: Scanner, take paragraph: Paragraph, margin: Size) -> P
   paragraph.text = parse_text(edit input)
   paragraph.direction = parse_direction(edit input)
   paragraph
+}
+
+// A range begins at its own step, which has this label. It says "and" just if it has two steps.
+fn parse_scope(edit input: Scanner, label: Str) -> Scope {
+  if not input.eat(" (steps {label} ") { return :this_step }
+  second = label_after(label)
+  if input.eat("and {second})") { return :through(second) }
+  expect_text(edit input, "to ")
+  last = input.eat_until(')')
+  if last.is_empty() or last == second { fail input.error("expected a third or later step") }
+  expect_text(edit input, ")")
+  :through(last)
 }
 
 fn parse_direction(edit input: Scanner) -> Direction? {

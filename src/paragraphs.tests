@@ -55,6 +55,60 @@ test "a label or an anchor can only be the next in line" {
 expect ["", "a", "z", "az", "zz"].map(letters => letters_after(letters))
   == ["a", "b", "aa", "ba", "aaa"]
 
+expect ["1", "9", "1a", "10z"].map(label => label_after(label)) == ["2", "10", "1b", "10aa"]
+
+test "a range's warnings are those of each step that it names, and of no other" {
+  page = """
+    # T
+
+    1. **Warning (steps 1 to 3):** Hot.\\
+       **Warning (steps 1 to 3):** Wet.\\
+       A
+
+    2. B
+
+    3. C
+
+       - **No:**
+
+         **3a.** **Warning (steps 3a and 3b):** Sharp.\\
+         D
+
+         **3b.** E
+
+         **3c.** F *Stop here.*
+
+    """
+
+  expect parse(page).paragraphs.map(paragraph => (paragraph.warnings.join(" "), paragraph.scope))
+    == [
+      ("Hot. Wet.", :through("3")),
+      ("Hot. Wet.", :covered),
+      ("Hot. Wet.", :covered),
+      ("", :this_step),
+      ("Sharp.", :through("3b")),
+      ("Sharp.", :covered),
+      ("", :this_step),
+    ]
+}
+
+test "a range that could be misread is refused" {
+  page = "# T\n\n1. **Warning (steps 1 to 3):** Hot.\\\n   A\n\n2. B\n\n3. C\n"
+  expect parse(page) succeeds
+  (from, to) = each(
+    ("1 to 3", "2 to 3"),
+    ("1 to 3", "1 and 3"),
+    ("1 to 3", "1 to 2"),
+    ("1 to 3", "1 to "),
+    ("1 to 3", "1"),
+    ("A", "**Warning:** Wet.\\\n   A"),
+    ("A", "**Warning (steps 1 and 2):** Wet.\\\n   A"),
+    ("C", "**Warning:** Wet.\\\n   C"),
+  )
+
+  expect parse(page.replace(from, to)) fails scan.ParseError { .. }
+}
+
 const awkward: List<Text> = [
   "\\", "*", " ", "\n", "<br>", "&", "1", ".", ")", "-", ">", ":", "#", "]", "_", "é", "a", "\t",
 ]
