@@ -5,6 +5,7 @@ import ./export { Export }
 import ./links
 import ./paragraphs { Document }
 import ./plan { Plan }
+import ./ranges
 import ./reader { Reading }
 import ./titles
 
@@ -18,6 +19,7 @@ pub spec fn are_faithful(pages: [Page], export: Export, plan: Plan, limits: Limi
     and leads_the_same_way(reading.chart, export.chart)
     and are_within(reading.documents, limits)
     and links.name_their_targets(pages, reading.documents)
+    and ranges.are_sound(reading.documents)
     and titles.are_right(reading, export, plan)
     and titles.are_unlike(reading.documents)
     and titles.name_the_files(reading.documents, pages, plan)
@@ -47,6 +49,7 @@ pub fn verify(export: Export, limits: Limits, pages: [Page], plan: Plan = Plan {
     else fail Mismatch { reason: "the articles don't lead through the same steps as the flows" }
 
   links.check(pages, reading.documents) catch e { fail Mismatch { reason: "{e.file}: {e.reason}" } }
+  ranges.check(reading.documents) catch e { fail Mismatch { reason: e.reason } }
 
   titles.check(pages, reading, export, plan, origins) catch e { fail Mismatch { reason: e.reason } }
   check_places(reading, origins, export, plan)

@@ -62,6 +62,29 @@ test "a broken link is caught" {
     == "flow-a.md: the link to step 1 says step 2"
 }
 
+// Steps a and b of the export have a warning, and c leads back to `target`, which is step `number`.
+fn range_verdict(range: Str, target: Str = "a", number: Int = 1) -> Text {
+  var flows = sketch("a>b b>c c>{target}")
+  for edit step in flows.chart.steps[..2] { step.screen.warnings = ["Hot."] }
+  text = "# Flow a\n\n1. **Warning{range}:** Hot.\\\n   A\n\n2. B\n\n"
+    + "3. C *Go back to [step {number}](#step-{number}).*\n"
+
+  anchored = text.replace("\n{number}. ", "\n{number}. <a id=\"step-{number}\"></a>")
+  pages = [Page { file: "flow-a.md", text: anchored }]
+  verify(flows, Limits { max_steps: 3, max_depth: 1 }, pages) catch e { return e.reason }
+  "passed"
+}
+
+test "a range has to name just the steps that have its warning" {
+  expect range_verdict(" (steps 1 and 2)") == "passed"
+  expect range_verdict(each("", " (steps 1 to 3)"))
+    == "the articles don't lead through the same steps as the flows"
+}
+
+test "a link to a step whose warning is left out is caught" {
+  expect range_verdict(" (steps 1 and 2)", "b", 2) == "a link can lead past a warning"
+}
+
 // A page with one step, which is an ending.
 fn ending(file: Str, title: Str, step: Str) -> Page {
   Page { file, text: "# {title}\n\n1. {step} *Stop here.*\n" }
