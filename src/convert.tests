@@ -89,6 +89,35 @@ test "the largest limits work, even with more paths than can be counted" {
   ).size == 1
 }
 
+// Gives every step the same warning, and returns what each article's warnings are written for.
+fn warning_heads(steps: Str, max_steps: Int = 20) -> List<Text> {
+  var flows = sketch(steps)
+  for edit step in flows.chart.steps { step.screen.warnings = ["Hot."] }
+  convert(flows, Limits { max_steps, max_depth: 2 }, min_shared: 9).map(page => {
+    page.text.split_text("**").filter(piece => piece.starts_with("Warning")).join(" ")
+  })
+}
+
+test "a step that a link leads to keeps its warnings, and may begin a range" {
+  expect warning_heads("a?b,d b>c c>d d>e e")
+    == ["Warning: Warning (steps 1a and 1b): Warning (steps 2 and 3):"]
+
+  expect warning_heads("a>b b>c c>d d>e e?c,")
+    == ["Warning (steps 1 and 2): Warning (steps 3 to 5):"]
+
+  expect warning_heads("a>b b>b") == ["Warning: Warning:"]
+}
+
+test "a link from another article ends a range too" {
+  expect warning_heads("a>b b>c c>d d>e e>f f>g g>h h>b", max_steps: 4)
+    == ["Warning: Warning (steps 2 to 4):", "Warning (steps 1 to 4):"]
+}
+
+test "a range ends with its article, and the next part gives the warnings again" {
+  expect warning_heads("a>b b>c c>d d>e e", max_steps: 3)
+    == ["Warning (steps 1 to 3):", "Warning (steps 1 and 2):"]
+}
+
 type SmallCount = Int where 1 <= it <= 4
 
 // `convert` fails unless its articles are right, so these show that it never has to give up.
@@ -243,6 +272,7 @@ fn without_steps(page: Page) -> (Text, Document) {
   var document = paragraphs.parse(page.text)
   for edit paragraph in document.paragraphs {
     paragraph.warnings = []
+    paragraph.scope = :this_step
     paragraph.text = ""
     paragraph.answer = none
   }

@@ -1,7 +1,7 @@
 // Writes planned articles in CommonMark. Bold and italics are only for the tool's own words, so
 // that a step's text can't be mistaken for a label, a warning or a direction.
 import ./article { Article, Entry, Page }
-import ./chart { Chart, Screen }
+import ./chart { Chart }
 import ./naming { GivenNames }
 
 // Where a step is. The label is "3" or "3a", or empty if the step is on the line of its case.
@@ -122,7 +122,7 @@ fn Writer.page(self, article_at: Size) -> Text {
       }
 
       anchor = if @anchored.has(entry.step) { "<a id=\"step-{label}\"></a>" } else { "" }
-      page.add(" {anchor}{guarded_text(screen, indent)}")
+      page.add(" {anchor}{@warning_lines(article.entries, at, indent)}{escape(screen.text)}")
     }
 
     match direction(@chart, article.entries, at) {
@@ -137,9 +137,31 @@ fn Writer.page(self, article_at: Size) -> Text {
 }
 
 // A backslash breaks a line without ending the paragraph, so a step and its warnings are one block.
-fn guarded_text(screen: Screen, indent: Str) -> Text {
-  warnings = screen.warnings.map(warning => "**Warning:** {escape(warning)}\\\n{indent}")
-  warnings.join("") + escape(screen.text)
+fn Writer.warning_lines(self, entries: [Entry], at: Size, indent: Str) -> Text {
+  warnings = @chart.steps[entries[at].step].screen.warnings
+  if warnings.is_empty() or (at > 0 and @covers_next(entries, at - 1)) { return "" }
+  range = @range_from(entries, at)
+  warnings.map(warning => "**Warning{range}:** {escape(warning)}\\\n{indent}").join("")
+}
+
+// Names the steps that this one's warnings cover, unless it's the only one.
+fn Writer.range_from(self, entries: [Entry], first: Size) -> Text {
+  var last = first
+  while @covers_next(entries, last) { last += 1 }
+  if last == first { return "" }
+  word = if last == first + 1 { "and" } else { "to" }
+  " (steps {@places[entries[first].step].label} {word} {@places[entries[last].step].label})"
+}
+
+// Whether everyone at the next entry has just been given its warnings for this one. That isn't so
+// if a link leads there, since whoever follows the link skips what's above.
+fn Writer.covers_next(self, entries: [Entry], at: Size) -> Bool {
+  if entries[at].is_case() or not has_step_below(entries, at) { return false }
+  step = @chart.steps[entries[at].step]
+  below = entries[at + 1].step
+  step.next.has(below)
+    and not @anchored.has(below)
+    and @chart.steps[below].screen.warnings == step.screen.warnings
 }
 
 fn Writer.reference(self, from_article: Size, from_entry: Size, target: Size) -> Text {

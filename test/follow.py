@@ -10,9 +10,10 @@ import re
 from following import Article, Link, Paragraph, check, make_export, random_export, random_plan
 
 TEXT = r"(?:\\[^\n]|<br>|[^\\*<\n])+?"
+WARNING = r"Warning(?: \([a-z0-9 ]+\))?:"
 PARAGRAPH = re.compile(
     rf"(?P<indent> *)(?:(?P<number>\d+)\.|\*\*(?P<label>\d+[a-z]+)\.\*\*|- \*\*(?P<answer>{TEXT}):\*\*)"
-    rf'(?: (?:<a id="(?P<anchor>[^"]+)"></a>)?(?P<warnings>(?:\*\*Warning:\*\* {TEXT}\\\n +)*)(?P<text>{TEXT}))??'
+    rf'(?: (?:<a id="(?P<anchor>[^"]+)"></a>)?(?P<warnings>(?:\*\*{WARNING}\*\* {TEXT}\\\n +)*)(?P<text>{TEXT}))??'
     r"(?: \*(?P<direction>.*)\.\*)?"
 )
 
@@ -38,14 +39,14 @@ def read_article(path):
             depth = 0
         else:
             depth = (len(parts["indent"]) - margin) // 2 + bool(parts["answer"])
-        warnings = re.findall(rf"\*\*Warning:\*\* ({TEXT})\\\n", parts["warnings"] or "")
+        warnings = re.findall(rf"\*\*({WARNING})\*\* ({TEXT})\\\n", parts["warnings"] or "")
         paragraphs.append(
             Paragraph(
                 depth,
                 label=parts["number"] or parts["label"],
                 answer=shown(parts["answer"]),
                 anchor=parts["anchor"],
-                warnings=[shown(warning) for warning in warnings],
+                warnings=[(heading, shown(text)) for heading, text in warnings],
                 text=shown(parts["text"]),
                 direction=read_direction(parts["direction"]),
             )

@@ -29,7 +29,7 @@ class Paragraph:
     label: str | None = None
     answer: str | None = None
     anchor: str | None = None
-    warnings: list = field(default_factory=list)
+    warnings: list = field(default_factory=list)  # Each is its heading and its text, as written here.
     text: str | None = None
     direction: str | Link | None = None
     cases: list = field(default_factory=list)  # The positions of those that are right under it.
@@ -68,6 +68,29 @@ def click(articles, name, at, link):
     assert link.caption == (step if not link.file else f"{step} of {article.title}" if link.anchor else article.title)
     assert link.verb == ("Go back to" if not link.file and target <= at else "Continue with"), link
     return link.file or name, target
+
+
+def read_warnings(paragraphs, at, held):
+    """The warnings that a reader has for a step, and the range that they hold on to for the next, if any.
+
+    A range is its warnings and the position of its last step. It's held only by someone who reads straight on.
+    """
+    here = paragraphs[at]
+    assert not (held and here.warnings), here
+    texts, last = held or (tuple(text for _, text in here.warnings), range_end(paragraphs, at))
+    assert at == last or (here.direction is None and not here.cases), here
+    return list(texts), (texts, last) if at < last else None
+
+
+def range_end(paragraphs, at):
+    """The position of the last step that the warnings here are written for."""
+    [heading] = {heading for heading, _ in paragraphs[at].warnings} or {"Warning:"}
+    if heading == "Warning:":
+        return at
+    first, word, last = re.fullmatch(r"Warning \(steps (\w+) (and|to) (\w+)\):", heading).groups()
+    end = next(below for below in range(at + 1, len(paragraphs)) if paragraphs[below].label == last)
+    assert first == paragraphs[at].label and (word == "and") == (end == at + 1), heading
+    return end
 
 
 def check_next_steps(titles_and_first_steps):
@@ -138,28 +161,30 @@ def check(read_folder, export, max_steps=20, max_depth=2, min_shared=4, plan=Non
     for flow in export["flows"]:
         name = names[flow["title"]]
         redirect = articles[name].redirect
-        pending.append((flow["start"], click(articles, name, 0, redirect) if redirect else (name, 0)))
+        pending.append((flow["start"], click(articles, name, 0, redirect) if redirect else (name, 0), None))
 
-    seen = set()
+    visits = set()
     while pending:
-        step_id, place = pair = pending.pop()
-        assert (place is None) == (step_id not in steps), pair
-        if place is None or pair in seen:
+        step_id, place, held = visit = pending.pop()
+        assert (place is None) == (step_id not in steps), visit
+        if place is None or visit in visits:
             continue
-        seen.add(pair)
+        visits.add(visit)
         step, (name, at) = steps[step_id], place
         paragraphs = articles[name].paragraphs
         here = paragraphs[at]
-        assert here.text == step["text"], pair
-        assert here.warnings == step.get("warnings", []), pair
-        assert (here.direction == "Stop here") == (step["kind"] == "ending"), pair
+        assert here.text == step["text"], visit
+        warnings, held = read_warnings(paragraphs, at, held)
+        assert warnings == step.get("warnings", []), visit
+        assert (here.direction == "Stop here") == (step["kind"] == "ending"), visit
         answers = step.get("answers", [])
         assert [paragraphs[case].answer for case in here.cases] == [a["label"] for a in answers]
         for case, answer in zip(here.cases, answers):
-            pending.append((answer["next"], (name, case) if paragraphs[case].text else go_on(articles, name, case)))
+            pending.append((answer["next"], (name, case) if paragraphs[case].text else go_on(articles, name, case), None))
         if step["kind"] == "instruction":
-            pending.append((step["next"], go_on(articles, name, at)))
+            pending.append((step["next"], go_on(articles, name, at), held))
 
+    seen = {(step_id, place) for step_id, place, _ in visits}
     left_out = set(steps) - {step_id for step_id, _ in seen}
     assert set(re.findall('^unreachable: .* "(.*)"$', run.stdout, re.MULTILINE)) == left_out
 

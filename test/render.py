@@ -66,8 +66,8 @@ def read_step(nodes, paragraph):
         paragraph.anchor = nodes.pop(0).attrib["id"]
     while len(nodes) > 1:
         heading, warning, line_break, *nodes = nodes
-        assert (heading.tag, only_text(heading), line_break.tag) == ("strong", "Warning:", "br")
-        paragraph.warnings.append(shown(warning).removeprefix(" "))
+        assert (heading.tag, line_break.tag) == ("strong", "br")
+        paragraph.warnings.append((only_text(heading), shown(warning).removeprefix(" ")))
     paragraph.text = shown(nodes[0]) if nodes else None
     return paragraph
 
