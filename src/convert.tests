@@ -302,7 +302,47 @@ test "a step that has warnings lends its words to nothing else" (
     == convert(flows, limits, min_shared).map(without_steps)
 }
 
-test "every chart of three steps converts" {
+// Most steps get the first list, so that there are long ranges. The others are nearly the same.
+const warning_lists: List<List<Text>> = [["Hot.", "Wet."], ["Wet.", "Hot."], ["Hot."], ["hot."], []]
+
+// A step's warnings are left out just if it can only be read right after a step with the same ones.
+fn expect_warned_once(pages: [Page]) {
+  for page in pages {
+    all = paragraphs.parse(page.text).paragraphs
+    for at, step in all {
+      is_repeat = all.get(at - 1) is some(above)
+        and not step.warnings.is_empty()
+        and above.warnings == step.warnings
+        and above.direction is none
+        and not pages.any(other => other.text.contains("({page.file}#step-{step.label})"))
+        and not page.text.contains("(#step-{step.label})")
+
+      expect (step.scope == :covered) == is_repeat
+    }
+  }
+}
+
+test "repeated warnings are written once wherever they can be, and nothing else changes" (
+  drawn: List<DrawnStep>,
+  seed: u64,
+  max_depth: SmallCount,
+  min_shared: SmallCount,
+) {
+  var repeated = from_drawn(drawn), distinct = from_drawn(drawn), rng = random.new(seed)
+  for at in 0..repeated.chart.steps.size {
+    warnings = warning_lists.get(rng.below(4 * warning_lists.size)) else warning_lists[0]
+    repeated.chart.steps[at].screen.warnings = warnings
+    distinct.chart.steps[at].screen.warnings = warnings.map(warning => "{warning} {at}")
+  }
+
+  limits = Limits { max_steps: each(3, 8, 1000), max_depth }
+  pages = convert(repeated, limits, min_shared)
+  expect_warned_once(pages)
+  expect pages.map(without_steps) == convert(distinct, limits, min_shared).map(without_steps)
+}
+
+// All that may follow a step's id, in a sketch of three steps with at most two answers each.
+fn small_shapes() -> List<Text> {
   ways = ["a", "b", "c", ""]
   var shapes: List<Text> = [""]
   for first in ways {
@@ -310,6 +350,25 @@ test "every chart of three steps converts" {
     for second in ways { shapes.push("?{first},{second}") }
   }
 
+  shapes
+}
+
+test "every chart of three steps with one warning has it written once wherever it can be" {
+  shapes = small_shapes()
+  limits = Limits { max_steps: each(2, 20), max_depth: 2 }
+  for a in shapes {
+    for b in shapes {
+      for c in shapes {
+        var flows = sketch("a{a} b{b} c{c}")
+        for edit step in flows.chart.steps { step.screen.warnings = ["Hot."] }
+        expect_warned_once(convert(flows, limits, min_shared: 2))
+      }
+    }
+  }
+}
+
+test "every chart of three steps converts" {
+  shapes = small_shapes()
   limits = Limits { max_steps: each(2, 20), max_depth: 2 }
   for a in shapes {
     for b in shapes {

@@ -7,7 +7,7 @@ slow or overflow the stack.
 import os
 import re
 
-from following import Article, Link, Paragraph, check, make_export, random_export, random_plan
+from following import Article, Link, Paragraph, check, make_export, random_export, random_plan, with_repeated_warnings
 
 TEXT = r"(?:\\[^\n]|<br>|[^\\*<\n])+?"
 WARNING = r"Warning(?: \([a-z0-9 ]+\))?:"
@@ -64,6 +64,7 @@ for seed in range(200):
     export, *limits = random_export(seed, lambda rng: rng.choice(AWKWARD))
     check(read_folder, export, *limits)
     check(read_folder, export, *limits, plan=random_plan(seed, export))
+    check(read_folder, with_repeated_warnings(seed, export), *limits, plan=random_plan(seed, export) if seed % 2 else None)
 
 N = 30_000
 LARGE = {
@@ -97,3 +98,10 @@ check(read_folder, make_export([[at + 1, at + 1] for at in range(N)] + [[]]), mi
 print("a plan with an entry for every third step")
 plan = [{"start": str(at), "title": f"Retry {at}", "file": f"retry-{at + 3}.md"} for at in range(1, N, 3)]
 check(read_folder, make_export(*LARGE["a ladder of retries"]), plan=plan)
+
+print("one warning for a whole long article")
+export = make_export(*LARGE["one long chain"])
+for step in export["steps"]:
+    step["warnings"] = ["Mind"]
+[article] = check(read_folder, export, max_steps=N + 1).values()
+assert [warning for step in article.paragraphs for warning in step.warnings] == [(f"Warning (steps 1 to {N + 1}):", "Mind")]

@@ -228,6 +228,13 @@ def random_export(seed, words):
     return export, rng.choice([1, 4, 10, 20, 999]), rng.randint(1, 4), rng.choice([1, 2, 4, 12])
 
 
+def with_repeated_warnings(seed, export):
+    """The same export, in which most steps have one list of warnings, and the others nearly the same or none."""
+    rng = random.Random(seed)
+    lists = [["Mind", "Really"], ["Really", "Mind"], ["Mind"], []]
+    return export | {"steps": [step | {"warnings": rng.choices(lists, [12, 1, 1, 1])[0]} for step in export["steps"]]}
+
+
 def random_plan(seed, export):
     """Entries for some steps and flows. Their titles and files are often ones that other articles would get."""
     rng = random.Random(seed)

@@ -15,7 +15,7 @@ from pathlib import Path
 from urllib.parse import unquote
 from xml.etree import ElementTree
 
-from following import Article, Link, Paragraph, check, make_export, random_export, title_key
+from following import Article, Link, Paragraph, check, make_export, random_export, title_key, with_repeated_warnings
 
 LINE_BREAK = "\ue000"  # Stands for the <br> in a text, to tell it from the break after a warning.
 
@@ -197,6 +197,16 @@ for step in wide["steps"]:
 [article] = check(read_folder, wide, max_steps=60).values()
 assert article.paragraphs[-1].label == "1bg"
 
+print("a range before each kind of markup")
+texts = list(dict.fromkeys(MARKUP))
+chain = make_export([[at + 1] for at in range(2 * len(texts) - 1)] + [[]])
+for at, step in enumerate(chain["steps"]):
+    step.update(text=texts[at // 2], warnings=[texts[at // 2]])
+[article] = check(read_folder, chain, max_steps=5000).values()
+assert all(step.warnings for step in article.paragraphs[::2]) and not any(step.warnings for step in article.paragraphs[1::2])
+
 for seed in range(40):
     print("seed", seed)
-    check(read_folder, *random_export(seed, lambda rng: "".join(rng.choices(MARKUP, k=rng.randrange(4)))))
+    export, *limits = random_export(seed, lambda rng: "".join(rng.choices(MARKUP, k=rng.randrange(4))))
+    check(read_folder, export, *limits)
+    check(read_folder, with_repeated_warnings(seed, export), *limits)
