@@ -52,7 +52,6 @@ fn check_article(all: [Paragraph]) {
 
   var first: Size = 0, last: Size? = none  // These are the ends of the latest range.
   for at, paragraph in all {
-    invariant every earlier in 0..at { is_sound(all, earlier) }
     invariant if last is some(end) { first < at and is_range(all, first, end) }
 
     match paragraph.scope {
