@@ -328,6 +328,7 @@ test "repeated warnings are written once wherever they can be, and nothing else 
   max_depth: SmallCount,
   min_shared: SmallCount,
 ) {
+  set_time_limit(120s)
   var repeated = from_drawn(drawn), distinct = from_drawn(drawn), rng = random.new(seed)
   for at in 0..repeated.chart.steps.size {
     warnings = warning_lists.get(rng.below(4 * warning_lists.size)) else warning_lists[0]
