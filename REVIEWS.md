@@ -54,3 +54,75 @@ an ending of four steps that two flows share.
    renderer that gives headings ids, "Step 2" has the id `step-2` twice, and by 3 such a title can be made up.
 6. **An empty folder loses its group.** One with mode 2770 and a team's group came back as 750 with my own
    group, so the team could no longer read it.
+
+## 2027-01-09, second review, at 6fdf22a
+I found three small bugs in which steps get an article, and one slow run. In each, the reader still gets the
+right instructions. I found no lost file or panic. The code hasn't changed, so the two bugs above still stand.
+
+**What I tried,** all on the built program, and where the first review didn't look:
+- NOTES.md's rules for what's moved into an article, by hand, on pairs of exports that differ in one thing.
+- The ticket's promise that nothing else changes, against a build of d06ad0a, on 4,000 random exports. It held.
+- A second CommonMark renderer (rsc.io/markdown), on 3,000 random exports with markup and right-to-left text.
+  It agreed with the program. I also tried it by hand with GitHub's extensions on.
+- An editor's round on 3,000 exports: put every "to name" line in the plan, and run again until there are none.
+- Odd folder names, a folder or a link where the partial folder goes, umasks, closed outputs and option order.
+- Grids, dense graphs and two-way chains, with up to 200,000 steps or a million answers, and the given cases.
+
+### Bugs
+Exports are in the notation of the tests: `a>b` is an instruction, `a?b,c` is a question with two answers, and a
+bare id is an ending. There's one flow, "Flow a", which starts at `a`. The options are the defaults, except in 4.
+
+**1. A long branch is cut off as "(part 2)", and gets no article, if its answers share an ending.**
+- Input: two branches of things to try, in which each "Yes" leads to the one ending `ok`. That's a common shape.
+  Step `m` has the `title` "On a Mac".
+  ```
+  a?b,m  ok
+  b>c c?ok,d d>e e?ok,f f>g g?ok,h h>i i?ok,j j
+  m>n n?ok,o o>p p?ok,q q>r r?ok,s s>t t?ok,u u
+  ```
+- Right: `flow-a.md` and `on-a-mac.md`. The 27 written steps don't fit in one article, and NOTES.md says that then
+  one branch stays, "and each other one that has over five steps and that nobody comes back from becomes an
+  article". That's what happens if each "Yes" has an ending of its own, though the same 27 steps are written.
+- Seen: `flow-a.md` and `flow-a-part-2.md`. The Mac's steps are called "Flow a (part 2)", as if they came after
+  the other branch's, and the `title` isn't used.
+
+**2. A shared ending of `--min-shared` steps gets no article if another answer leads to its last step.**
+- Input: `a?b,c b?ok,x c?ok,x x>y y>w w>ok ok`.
+- Right: an article for `x`, `y`, `w` and `ok`. It's a stretch of four steps that two branches share, nobody comes
+  back from it, and some readers never get to it. NOTES.md lets branches meet at an `ending` step. It does get an
+  article if `w` leads to an ending of its own, or if `b` and `c` start two flows.
+- Seen: only `flow-a.md`, with those four as its steps 2 to 5.
+
+**3. Steps in another article count as "the branches before it", so a stretch is moved out needlessly.**
+- Input: `a?b,x,l1 b?x,l1 x?p,q p>r q>r r>s s`, and a chain of 18 steps, `l1>l2 l2>l3 … l18`.
+- Right: `flow-a.md` with seven steps, and `l1.md`. Branches meet again at `r`, so by NOTES.md `x` gets an article
+  only if "the branches before it fill an article", and those are two steps. A chain of 17 gives this answer.
+- Seen: there's also `x.md`, and `flow-a.md` has only two steps.
+
+**4. A large `--min-shared` makes a very long flow slow.** Few users will have such an export.
+- Input: 60,000 questions, each of which leads to the next two, and then two endings, with `--min-shared 100000`.
+- Right: about 0.3 seconds, as with `--min-shared 1000000000`, which saves the same files.
+- Seen: 69 seconds. With 30,000 for both numbers it took 20 seconds, and with 10,000 it took 2.5.
+
+### For the owner to decide
+I saw each of these, and README.md and NOTES.md don't rule them out.
+
+1. **"Back" answers can turn each step into an article.** `a>b b?c,a c?d,b … i?j,h j` is one article. Plan an
+   article at `i`, or start a second flow there, and it's eight. Five of the six with made-up titles have one step.
+2. **A new export can give a file name to a different article.** With two articles called "Next steps", listing
+   the flows in another order changed `next-steps.md` from "Erase the disk." to "Replace the battery." A plan
+   prevents that, but README.md gives only an unreachable step as the reason to use a `file`.
+3. **A title that's cut can lose its exception.** "Delete every file in the Documents folder on the shared drive
+   except the backup." gives the link "Continue with Delete every file in the Documents folder on the shared…".
+4. **An answer called "Warning" looks like a warning.** With the answers "Error", "Warning" and "Info", the second
+   case is "**Warning:** Turn the firewall off." Only its bullet tells it from a real one.
+5. **Some renderers change a text.** With GitHub's extensions on, `https://example.com/fix_it.exe` became a link
+   to `https://example.com/fix`, and the `:ab:` in `00:1b:ab:cd` became an emoji. Those aren't CommonMark, but
+   README.md asks the help center only to give headings no ids.
+6. **A step number in a text isn't checked or reported.** "Repeat step 7 until it works." was saved in an article
+   of three steps, with exit code 0.
+7. **Two "to name" lines can name one step, and a plan with both is refused** as "planned twice". A question with
+   45 answers that lead to one ending does it. So did 272 of 1,500 random exports with random limits, and none of
+   1,500 with the defaults.
+8. **An empty folder that someone else owns is refused,** with "it already exists" and exit code 3. README.md says
+   only that it has to be new or empty, so the user can't tell what's wrong.
