@@ -1,9 +1,7 @@
 # Notes
 
 ## Open questions
-- May a step that a link leads to lose its warnings, if that link only loops back from later in the same
-  range? Today it keeps them, as any linked step does under rule 3, since the reader doesn't come to it
-  from the step above, and the link may scroll the range's warnings out of sight.
+None.
 
 ## Rules that must always hold
 1. Whatever I answer, the articles lead me through the same instructions, in the same order, as the
@@ -45,7 +43,8 @@
   same ones: the whole list, exactly and in order, once they're trimmed. Each warning of the first such
   step then has the range in plain text, as in "Warning (steps 1 to 3):" or "Warning (steps 1a and 1b):".
   For rules 3 and 8, those are the warnings of every step in the range.
-- A step that a link leads to always shows its warnings, so a range ends above it, and it may begin another.
+- A step that a link leads to always shows its warnings, even if the link only loops back. So a range ends
+  above it, and it may begin another.
 - Indented steps are labeled 3a, 3b and so on. A case's only step shares its line if it's a plain one.
 - A branch is indented if it has at most five steps and fits the limits. A question's only branch of
   more than one step is its main line, and isn't indented unless other branches meet after it.
