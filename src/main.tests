@@ -838,3 +838,32 @@ test "a shared stretch that begins with a range is still called Next steps" with
     expect read_file("out/next-steps.md") == "# Next steps\n\n{jam_text}"
   })
 }
+
+test "a warning of several lines is bold to its end" with scenarios {
+  with_tool(() => {
+    steps = """
+      \{"id": "reset", "kind": "instruction", "text": "Press Reset.", "next": "wait",
+       "warnings": ["Never do these:\\nOpen the case.", "Your settings will be lost.\\n"]},
+      \{"id": "wait", "kind": "ending", "text": "Wait for the green light.\\nSign in again."}
+      """
+
+    expect only_article("Reset the router", "reset", steps) == """
+      # Reset the router
+
+      1. **Warning: Never do these:<br>Open the case.**\\
+         **Warning:** Your settings will be lost.\\
+         Press Reset.
+
+      2. Wait for the green light.<br>Sign in again. *Stop here.*
+
+      """
+  })
+}
+
+test "a warning of several lines has its range in the usual place" with scenarios {
+  with_tool(() => {
+    steps = jam_steps.replace("printer unplugged", `printer\r\n unplugged`)
+    expect only_article("Paper jam", "open", steps)?.cut('\\').0
+      == "# Paper jam\n\n1. **Warning (steps 1 to 3): Keep the printer<br>unplugged.**"
+  })
+}
