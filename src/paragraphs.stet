@@ -143,14 +143,27 @@ fn parse_step(edit input: Scanner, take paragraph: Paragraph, margin: Size) -> P
     }
 
     paragraph.scope = scope
-    expect_text(edit input, ":** ")
-    paragraph.warnings.push(parse_text(edit input))
+    paragraph.warnings.push(parse_warning(edit input))
     expect_text(edit input, "\\\n" + " ".repeat(margin))
   }
 
   paragraph.text = parse_text(edit input)
   paragraph.direction = parse_direction(edit input)
   paragraph
+}
+
+// Reads from the colon on. All line breaks look alike once they're rendered, so a reader takes any
+// line that doesn't begin in bold for the step's.
+fn parse_warning(edit input: Scanner) -> Text {
+  is_bold = input.eat(": ")
+  if not is_bold { expect_text(edit input, ":** ") }
+  warning = parse_text(edit input)
+  if warning.has('\n') != is_bold {
+    fail input.error("a warning has to be bold just if it has several lines")
+  }
+
+  if is_bold { expect_text(edit input, "**") }
+  warning
 }
 
 // A range begins at its own step, which has this label. It says "and" just if it has two steps.

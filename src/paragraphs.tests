@@ -109,6 +109,22 @@ test "a range that could be misread is refused" {
   expect parse(page.replace(from, to)) fails scan.ParseError { .. }
 }
 
+test "a warning is refused unless a reader can see where it ends" {
+  expect parse("# T\n\n1. **Warning: Hot.<br>Wet.**\\\n   A\n").paragraphs[0].warnings
+    == ["Hot.\nWet."]
+
+  warning = each(
+    "**Warning:** Hot.<br>Wet.",
+    "**Warning (steps 1 and 2):** Hot.<br>Wet.",
+    "**Warning: Hot.**<br>Wet.",
+    "**Warning: Hot.<br>Wet.",
+    "**Warning: Hot.<br>Wet. **",
+    "**Warning: Hot.**",
+  )
+
+  expect parse("# T\n\n1. {warning}\\\n   A\n\n2. B\n") fails scan.ParseError { .. }
+}
+
 const awkward: List<Text> = [
   "\\", "*", " ", "\n", "<br>", "&", "1", ".", ")", "-", ">", ":", "#", "]", "_", "é", "a", "\t",
 ]
@@ -117,7 +133,8 @@ test "any text reads back as it was" (picks: List<u8>, tail: Text) {
   text = unicode.trim(picks.map(pick => awkward[Int(pick) % awkward.size]).join("") + tail)
   if text.is_empty() { return }
   escaped = markdown.escape(text)
-  page = "# {escaped}\n\n1. **Warning:** {escaped}\\\n   {escaped}\n\n"
+  warning = if text.has('\n') { "**Warning: {escaped}**" } else { "**Warning:** {escaped}" }
+  page = "# {escaped}\n\n1. {warning}\\\n   {escaped}\n\n"
     + "   - **{escaped}:** {escaped} *Continue with [{escaped}](a.md).*\n"
   link = Link { caption: text, file: "a.md", anchor: none }
   expect parse(page) == Document {

@@ -5,10 +5,12 @@ import re
 from following import Article, Link, Paragraph
 
 TEXT = r"(?:\\[^\n]|<br>|[^\\*<\n])+?"
-WARNING = r"Warning(?: \([a-z0-9 ]+\))?:"
+LINE = r"(?:\\[^\n]|[^\\*<\n])+?"
+HEADING = r"Warning(?: \([a-z0-9 ]+\))?:"
+WARNING = rf"\*\*({HEADING})(?:\*\* ({LINE})| ({LINE}<br>{TEXT})\*\*)\\\n +"
 PARAGRAPH = re.compile(
     rf"(?P<indent> *)(?:(?P<number>\d+)\.|\*\*(?P<label>\d+[a-z]+)\.\*\*|- \*\*(?P<answer>{TEXT}):\*\*)"
-    rf'(?: (?:<a id="(?P<anchor>[^"]+)"></a>)?(?P<warnings>(?:\*\*{WARNING}\*\* {TEXT}\\\n +)*)(?P<text>{TEXT}))??'
+    rf'(?: (?:<a id="(?P<anchor>[^"]+)"></a>)?(?P<warnings>(?:{WARNING})*)(?P<text>{TEXT}))??'
     r"(?: \*(?P<direction>.*)\.\*)?"
 )
 
@@ -34,14 +36,14 @@ def read_article(path):
             depth = 0
         else:
             depth = (len(parts["indent"]) - margin) // 2 + bool(parts["answer"])
-        warnings = re.findall(rf"\*\*({WARNING})\*\* ({TEXT})\\\n", parts["warnings"] or "")
+        warnings = re.findall(WARNING, parts["warnings"] or "")
         paragraphs.append(
             Paragraph(
                 depth,
                 label=parts["number"] or parts["label"],
                 answer=shown(parts["answer"]),
                 anchor=parts["anchor"],
-                warnings=[(heading, shown(text)) for heading, text in warnings],
+                warnings=[(heading, shown(line or lines)) for heading, line, lines in warnings],
                 text=shown(parts["text"]),
                 direction=read_direction(parts["direction"]),
             )

@@ -55,6 +55,14 @@ def read_direction(emphasis):
     return Link(verb.removesuffix(" "), only_text(link), unquote(file), anchor)
 
 
+def read_warning(bold, plain=""):
+    """A browser shows all line breaks alike, so each line of a warning has to begin in bold."""
+    assert bold.tag == "strong" and LINE_BREAK not in plain, f"this looks like the step: {plain!r}"
+    heading, _, lines = only_text(bold).partition(":")
+    assert ("\n" in lines) == (not plain) == bool(lines), (lines, plain)
+    return heading + ":", (lines or shown(plain)).removeprefix(" ")
+
+
 def read_step(nodes, paragraph):
     """Takes what follows a label, which has to be an anchor, warnings, a text and a direction."""
     if nodes and tag(nodes[-1]) == "em":
@@ -65,9 +73,9 @@ def read_step(nodes, paragraph):
     if nodes and tag(nodes[0]) == "a":
         paragraph.anchor = nodes.pop(0).attrib["id"]
     while len(nodes) > 1:
-        heading, warning, line_break, *nodes = nodes
-        assert (heading.tag, line_break.tag) == ("strong", "br")
-        paragraph.warnings.append((only_text(heading), shown(warning).removeprefix(" ")))
+        end = [tag(node) for node in nodes].index("br")
+        paragraph.warnings.append(read_warning(*nodes[:end]))
+        nodes = nodes[end + 1 :]
     paragraph.text = shown(nodes[0]) if nodes else None
     return paragraph
 
@@ -185,6 +193,13 @@ while untried:  # Texts that are alike can't be the titles of flows in one expor
     batch = {title_key(text): text for text in untried}.values()
     check(read_folder, joined([everywhere(text) for text in batch]))
     untried = [text for text in untried if text not in batch]
+
+print("each kind of markup at both ends of a warning of several lines, with a range and without")
+texts = [f"{text}\n{text}" for text in dict.fromkeys(MARKUP)]
+chain = make_export([[at + 1] for at in range(3 * len(texts) - 1)] + [[]])
+for at, step in enumerate(chain["steps"]):
+    step.update(text=texts[at // 3], warnings=[texts[at // 3], "Mind" if at % 3 else texts[at // 3]])
+check(read_folder, chain, max_steps=5000)
 
 print("cases and warnings under steps 9, 10, 99, 100, 999 and 1000")
 [article] = check(read_folder, long_article(1001), max_steps=5000).values()
