@@ -21,6 +21,7 @@ None.
 8. A plan never changes the findings, or the warnings and instructions that any answers lead me through.
 9. With a plan, every made-up title has its "to name" line.
 10. A warning's range names only steps of its own article that have that warning in the export.
+11. Once an article is rendered, I can tell which lines are warnings and which are the step.
 
 ## Other rules
 - An export is refused if it has an unknown field, no flows, two steps with one id, a question with two
@@ -32,7 +33,8 @@ None.
   the ends are trimmed and each run of white space, line breaks included, is one space. So the answers
   "E1" and "e1" differ. For titles, case is ignored too, by Unicode's full folding, so "Straße" is like
   "STRASSE". This is only for comparing, and doesn't change what's written.
-- A text keeps its line breaks, and loses the space and any byte-order marks around each line.
+- A text keeps its line breaks, and loses the space and any byte-order marks around each line. A line
+  break is LF or CR LF. Unicode's line and paragraph separators count as spaces.
 - A dead end is an instruction or an answer with no next step or a missing one, a question with no
   answers, or a loop with no way out. A loop is written as it is, and the others end in "This guide
   goes no further." An unreachable step is left out, and its own dead ends aren't reported.

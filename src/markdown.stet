@@ -1,5 +1,5 @@
-// Writes planned articles in CommonMark. Bold and italics are only for the tool's own words, so
-// that a step's text can't be mistaken for a label, a warning or a direction.
+// Writes planned articles in CommonMark. A step's text is never bold or in italics, so that it
+// can't be mistaken for a label, a warning or a direction.
 import ./article { Article, Entry, Page }
 import ./chart { Chart }
 import ./naming { GivenNames }
@@ -141,7 +141,13 @@ fn Writer.warning_lines(self, entries: [Entry], at: Size, indent: Str) -> Text {
   warnings = @chart.steps[entries[at].step].screen.warnings
   if warnings.is_empty() or (at > 0 and @covers_next(entries, at - 1)) { return "" }
   range = @range_from(entries, at)
-  warnings.map(warning => "**Warning{range}:** {escape(warning)}\\\n{indent}").join("")
+  warnings.map(warning => "{spell_warning(warning, range)}\\\n{indent}").join("")
+}
+
+// A warning of several lines is bold to its end, or its later lines would look like the step's.
+fn spell_warning(warning: Str, range: Str) -> Text {
+  text = escape(warning)
+  if warning.has('\n') { "**Warning{range}: {text}**" } else { "**Warning{range}:** {text}" }
 }
 
 // Names the steps that this one's warnings cover, unless it's the only one.
