@@ -867,3 +867,95 @@ test "a warning of several lines has its range in the usual place" with scenario
       == "# Paper jam\n\n1. **Warning (steps 1 to 3): Keep the printer<br>unplugged.**"
   })
 }
+
+// Four things to try, each with a "Yes" that leads to the step "fixed", and then an ending.
+fn things_to_try(id: Str, tries: [Text], last: Str) -> Text {
+  steps = List.filled_by(tries.size, at => """
+    \{"id": "{id}{at + 1}", "kind": "instruction", "text": "{tries[at]}", "next": "{id}{at + 1}-ok"},
+    \{"id": "{id}{at + 1}-ok", "kind": "question", "text": "Is there sound now?",
+     "answers": [\{"label": "Yes", "next": "fixed"}, \{"label": "No", "next": "{id}{at + 2}"}]},
+    """)
+
+  steps.join("") + "\{\"id\": \"{id}{tries.size + 1}\", \"kind\": \"ending\", \"text\": \"{last}\"}"
+}
+
+fn no_sound() -> Text {
+  windows = things_to_try(
+    "win",
+    [
+      "Unmute the taskbar's speaker.",
+      "Choose another output.",
+      "Update the driver.",
+      "Restart Windows.",
+    ],
+    "Call the PC's maker.",
+  )
+
+  mac = things_to_try(
+    "mac",
+    [
+      "Open Sound settings.",
+      "Unplug the headphones.",
+      "Quit the audio service.",
+      "Restart the Mac.",
+    ],
+    "Book a repair.",
+  )
+
+  """
+    \{"flows": [\{"title": "No sound", "start": "os"}], "steps": [
+      \{"id": "os", "kind": "question", "text": "Which computer is it?",
+       "answers": [\{"label": "Windows", "next": "win1"}, \{"label": "Mac", "next": "mac1"}]},
+      {windows}, {mac},
+      \{"id": "fixed", "kind": "ending", "text": "You're done."}
+    ]}
+    """.replace(`"id": "mac1",`, `"id": "mac1", "title": "On a Mac",`)
+}
+
+test "a long branch gets an article, even if its answers share an ending" with scenarios {
+  with_tool(() => {
+    options = each("", "--max-steps 26")
+    expect saved_names(no_sound(), options) == ["no-sound", "on-a-mac"]
+  })
+}
+
+test "branches whose answers share an ending stay together if they just fit" with scenarios {
+  with_tool(() => {
+    expect saved_names(no_sound(), "--max-steps 27") == ["no-sound"]
+  })
+}
+
+// Two branches share the four steps from "remove" to "done".
+const crashes = """
+  \{"flows": [\{"title": "The app crashes", "start": "device"}], "steps": [
+    \{"id": "device", "kind": "question", "text": "Which device is it?",
+     "answers": [\{"label": "Phone", "next": "phone"}, \{"label": "Tablet", "next": "tablet"}]},
+    \{"id": "phone", "kind": "question", "text": "Does it open after an update?",
+     "answers": [\{"label": "Yes", "next": "done"}, \{"label": "No", "next": "remove"}]},
+    \{"id": "tablet", "kind": "question", "text": "Does it open after a restart?",
+     "answers": [\{"label": "Yes", "next": "done"}, \{"label": "No", "next": "remove"}]},
+    \{"id": "remove", "kind": "instruction", "text": "Remove the app.", "next": "install"},
+    \{"id": "install", "kind": "instruction", "text": "Install it again.", "next": "sign"},
+    \{"id": "sign", "kind": "instruction", "text": "Sign in.", "next": "done"},
+    \{"id": "done", "kind": "ending", "text": "You're done."}
+  ]}
+  """
+
+test "a shared ending gets an article, even if answers lead to its last step" with scenarios {
+  with_tool(() => {
+    expect saved_names(crashes) == ["the-app-crashes", "remove-the-app"]
+  })
+}
+
+test "a shared ending gets an article, even if an instruction leads to its last step"
+    with scenarios {
+  with_tool(() => {
+    watch =
+      `{"id": "watch", "kind": "instruction", "text": "Pair the watch again.", "next": "done"}`
+    with_watch = crashes
+      .replace(`"next": "tablet"}`, `"next": "tablet"}, {"label": "Watch", "next": "watch"}`)
+      .replace(`{"id": "remove"`, watch + `, {"id": "remove"`)
+
+    expect saved_names(with_watch) == ["the-app-crashes", "remove-the-app"]
+  })
+}
