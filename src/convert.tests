@@ -400,3 +400,57 @@ test "a plan lays the articles out as more flows would" (
   limits = Limits { max_steps: each(1, 3, 20), max_depth: 2 }
   expect convert(flows, limits, min_shared, plan) == convert(more_flows, limits, min_shared)
 }
+
+// Gives each answer that leads to this ending a copy of it.
+fn with_copies(take flows: Export, ending: Size) -> Export {
+  for at in 0..flows.chart.steps.size {
+    for way in 0..flows.chart.steps[at].screen.answers.size {
+      if flows.chart.steps[at].next[way] != ending { continue }
+      flows.chart.steps[at].next[way] = flows.chart.steps.size
+      flows.chart.steps.push(flows.chart.steps[ending])
+      flows.sources.push(flows.sources[ending])
+    }
+  }
+
+  flows
+}
+
+fn expect_same_with_copies(flows: Export, ending: Size, limits: Limits, min_shared: Count) {
+  copied = with_copies(flows, ending)
+  if division.choose_heads(flows.chart, limits, min_shared).has(ending) { return }
+  if division.choose_heads(copied.chart, limits, min_shared).has(ending) { return }
+  expect convert(flows, limits, min_shared).map(page => (page.file, page.text))
+    == convert(copied, limits, min_shared).map(page => (page.file, page.text))
+}
+
+test "the articles are the same whether answers share an ending or each has a copy" (
+  drawn: List<DrawnStep>,
+  seed: u64,
+  min_shared: SmallCount,
+) {
+  set_time_limit(120s)
+  var flows = from_drawn(drawn.first_items(40)), rng = random.new(seed)
+  ending = flows.chart.steps.size - 1
+  for edit step in flows.chart.steps {
+    if step.is_question() and rng.below(2) == 0 { step.next[0] = ending }
+  }
+
+  for max_steps in [2, 4, 8, 16] {
+    expect_same_with_copies(flows, ending, Limits { max_steps, max_depth: 2 }, min_shared)
+  }
+}
+
+// Drawn charts seldom have long branches that every reader leaves by one ending.
+test "long branches give the same articles whether their answers share an ending or not" {
+  steps = each(
+    "ok a?b,m b>c c?ok,d d>e e?ok,f f?ok,ok m>n n?ok,o o>p p?ok,q q>r r>ok",
+    "ok a?b,m b>c c?ok,d d>e e?ok,f f?ok,ok m>n n?ok,o o?p,q p>ok q>r r>ok",
+    "ok a?b,m b?ok,c c?ok,x m?ok,x x?p,q p>r q>r r?ok,ok",
+  )
+
+  for max_steps in 1..=20 {
+    for min_shared in 1..=8 {
+      expect_same_with_copies(sketch(steps), 0, Limits { max_steps, max_depth: 2 }, min_shared)
+    }
+  }
+}

@@ -123,3 +123,67 @@ test "no shared article is shorter than --min-shared, and nothing so long is rep
     }
   }
 }
+
+// Another flow leads to `common` too, and a third starts at `linked`.
+type Ending = plain | common | linked
+
+const other_steps = "plain common linked z>common"
+const flow_starts = "a z linked"
+
+// A step of a branch. An answer may leave it for an ending, at once or after one instruction.
+type Rung = instruction | answer(Ending) | aside(Ending)
+data DrawnBranch { rungs: List<Rung>, last: Ending }
+
+// Its first step is `name` and 0.
+fn DrawnBranch.steps(self, name: Str) -> Text {
+  rungs = @rungs.first_items(6)
+  var steps = ""
+  for at, rung in rungs {
+    (id, next) = ("{name}{at}", "{name}{at + 1}")
+    steps.add(match rung {
+      :instruction => "{id}>{next} "
+      :answer(ending) => "{id}?{ending.name},{next} "
+      :aside(ending) => "{id}?{id}x,{next} {id}x>{ending.name} "
+    })
+  }
+
+  steps + "{name}{rungs.size}>{@last.name}"
+}
+
+// How many steps would be written in an article that started at this one.
+fn size_as_article(steps: Str, id: Str) -> Size {
+  flowchart = sketch(steps, "{id} {flow_starts}").chart
+  written_size(repeats.separate(flowchart, Set.of(flowchart.starts)), 0)
+}
+
+test "branches are measured as they'd be written, whatever leads to their endings" (
+  b: DrawnBranch,
+  c: DrawnBranch,
+  d: DrawnBranch,
+) {
+  steps = "a?b0,c0,d0 {b.steps("b")} {c.steps("c")} {d.steps("d")} {other_steps}"
+  total = size_as_article(steps, "a")
+  expect heads(steps, flow_starts, max_steps: total) == flow_starts
+
+  branches: List<Text> = ["b0", "c0", "d0"]
+  longest = branches.max_by(id => size_as_article(steps, id))
+  moved = branches.filter(id => id != longest and size_as_article(steps, id) > 5)
+  expect heads(steps, flow_starts, max_steps: total - 1)
+    == flow_starts + moved.map(id => " {id}").join("")
+}
+
+test "a shared ending is measured as it would be written, whatever leads to its last steps" (
+  shared_part: DrawnBranch,
+  way_out: Ending,
+  other: DrawnBranch,
+) {
+  steps = "a?b,c,d0 b?{way_out.name},s0 c?{way_out.name},s0 "
+    + "{shared_part.steps("s")} {other.steps("d")} {other_steps}"
+
+  size = size_as_article(steps, "s0")
+  flows = sketch(steps, flow_starts)
+  for min_shared in size..=size + 1 {
+    chosen = choose_heads(flows.chart, Limits { max_steps: 1000, max_depth: 2 }, min_shared)
+    expect chosen.any(step => flows.sources[step].id == "s0") == (min_shared == size)
+  }
+}
