@@ -22,6 +22,8 @@ None.
 9. With a plan, every made-up title has its "to name" line.
 10. A warning's range names only steps of its own article that have that warning in the export.
 11. Once an article is rendered, I can tell which lines are warnings and which are the step.
+12. I get the same articles whether answers share one `ending` step or each has a copy of it, unless that
+    step starts an article.
 
 ## Other rules
 - An export is refused if it has an unknown field, no flows, two steps with one id, a question with two
@@ -62,6 +64,11 @@ None.
   answers, and is an article if it has eight. `--max-steps` and a branch's length count only steps.
 - If a question's branches don't fit in one article, the longest stays, and each other one that has over
   five steps and that nobody comes back from becomes an article.
+- In deciding whether branches fit, which is longest and which have over five steps, and against
+  `--min-shared`, an `ending` step counts each time that it would be written, whatever else leads to it.
+  That's once for each answer that leads straight to it, and once for all the instructions that do. It
+  doesn't count if it starts an article. Any other step counts only for a branch or a stretch that has
+  every way to it.
 - What's still too long is cut between numbered steps into "Title", "Title (part 2)" and so on.
 - A planned article is laid out as one more flow, after the export's and in the plan's order, so its step
   is written nowhere else. If no flow leads to the step, the entry holds back its `file`, and not its

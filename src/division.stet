@@ -1,7 +1,7 @@
 // Chooses the steps that articles start at, which are called heads.
 import graph { Dominators, Graph }
 import ./article { Count, Limits }
-import ./chart { Chart, Step }
+import ./chart { Chart, Screen, Step }
 import ./outline { max_case_steps }
 import ./shape { Shape }
 
@@ -11,11 +11,13 @@ const free_answers = 5
 // The limits on an article count only steps.
 fn weight_of(step: Step) -> Int { 1 + max(step.screen.answers.size - free_answers, 0) }
 
-// A step together with the steps that it dominates.
+// A step together with the steps that it dominates, and the ending steps that they lead to. Those
+// are written with it whatever else leads to them, so several stretches may have the same one.
 data Stretch {
-  size: Size = 1,             // This leaves out what has been moved to other articles.
-  weight: Int = 1,            // That of the steps that `size` counts.
-  has_meeting: Bool = false,  // Whether branches meet later in it, other than at a last step.
+  size: Size = 1,              // This leaves out `endings`, and what has moved to other articles.
+  weight: Int = 1,             // That of the steps that `size` counts.
+  endings: Set<Size> = Set(),  // The stretch around this one takes these once it's measured.
+  has_meeting: Bool = false,   // Whether branches meet later in it, other than at a last step.
 
   // A bound on the weight that an article would have from its first step on. It's none if those
   // steps have a loop, or weigh too much to repeat.
@@ -27,58 +29,95 @@ data Stretch {
   scope: Int = 0,
 }
 
+fn Stretch.written_size(self) -> Int { @size + @endings.size }
+fn Stretch.written_weight(self) -> Int { @weight + @endings.size }
+
 type Divider {
   chart: read Chart,
   shape: read Shape,
   limits: Limits,
   min_shared: Count,
   most_weight: Int,  // No article weighs more.
+  dominated: List<Size>,
+  inevitable: Dominators,
   stretches: List<Stretch>,
   heads: Set<Size>,
+}
+
+fn Divider.new(chart: Chart, shape: Shape, limits: Limits, min_shared: Count) -> Divider {
+  Divider {
+    chart,
+    shape,
+    limits,
+    min_shared,
+
+    // A step is written at most once for each way to it, and a question at most once.
+    most_weight: 1 + chart.steps.sum(step => step.next.size + weight_of(step) - 1),
+    dominated: count_dominated(chart, shape),
+    inevitable: post_dominators(chart),
+    stretches: List.filled(chart.steps.size, Stretch {}),
+    heads: Set.of(chart.starts),
+  }
 }
 
 // The flows' starts come first. `min_shared` is the weight that makes a shared stretch long. Only a
 // short ending can be reached from more than one head without passing another.
 pub fn choose_heads(chart: Chart, limits: Limits, min_shared: Count) -> Set<Size> {
-  shape = Shape(chart)
-  stretches = List.filled(chart.steps.size, Stretch {})
-
-  // A step is written at most once for each way to it, and a question at most once.
-  most_weight = 1 + chart.steps.sum(step => step.next.size + weight_of(step) - 1)
-  var divider = Divider {
-    chart,
-    shape,
-    limits,
-    min_shared,
-    most_weight,
-    stretches,
-    heads: Set.of(chart.starts),
-  }
-
-  dominated = count_dominated(chart, shape)
-  inevitable = post_dominators(chart)
+  // The ending steps go first. Each answer gets a copy of one that starts no article, so it can
+  // make no difference to the rest whether answers shared it.
+  var settled = Set.of(chart.starts)
+  settled.extend(choose_ending_heads(chart, limits, min_shared))
+  copied = copy_replies(chart, settled)
+  shape = Shape(copied)
+  var divider = Divider(copied, shape, limits, min_shared)
+  divider.heads = settled
   for step in reverse shape.order {
     divider.move_long_branches(step)
-    stretch = divider.measure(step)
-    divider.stretches[step] = stretch
-    parent = shape.parent(step) else {
-      if not divider.is_short(step) { divider.heads.add(step) }
-      continue
-    }
-
-    // Where branches meet, the numbering usually just goes on. But not if the branches fill an
-    // article by themselves, or if this is an ending that only some of the readers get to.
-    is_far = dominated[parent] - dominated[step] >= limits.max_steps
-    is_one_ending = not stretch.has_meeting and not inevitable.dominates(step, parent)
-    is_long_and_shared = shape.is_meeting(step) and stretch.weight >= min_shared
-    if is_long_and_shared and divider.stands_alone(step) and (is_far or is_one_ending) {
-      divider.heads.add(step)
-    }
+    divider.measure(step)
+    if not divider.is_ending(step) and divider.is_shared_article(step) { divider.heads.add(step) }
   }
 
   var heads = Set.of(chart.starts)
   heads.extend(shape.order.filter(step => divider.heads.has(step)))
   heads
+}
+
+// The ending steps that are shared articles by themselves.
+fn choose_ending_heads(chart: Chart, limits: Limits, min_shared: Count) -> List<Size> {
+  if min_shared > 1 { return [] }
+  shape = Shape(chart)
+  var divider = Divider(chart, shape, limits, min_shared)
+  endings = shape.order.filter(step => chart.steps[step].is_ending())
+  for ending in endings { divider.measure(ending) }
+  endings.filter(ending => divider.is_shared_article(ending))
+}
+
+// The copies come after the chart's own steps. They're only counted, so they need no words.
+fn copy_replies(chart: Chart, heads: Set<Size>) -> Chart {
+  var copied = copy chart
+  for at, step in chart.steps {
+    for way, next in step.next {
+      if next is some(target) and chart.is_reply(at, target) and not heads.has(target) {
+        copied.steps[at].next[way] = copied.steps.size
+        copied.steps.push(Step { screen: Screen { text: "" }, next: [] })
+      }
+    }
+  }
+
+  copied
+}
+
+// Whether a step that has just been measured begins a shared stretch that gets an article.
+fn Divider.is_shared_article(self, step: Size) -> Bool {
+  parent = @shape.parent(step) else return not @is_short(step)
+  stretch = @stretches[step]
+
+  // Where branches meet, the numbering usually just goes on. But not if the branches fill an
+  // article by themselves, or if this is an ending that only some of the readers get to.
+  is_far = @dominated[parent] - @dominated[step] >= @limits.max_steps
+  is_one_ending = not stretch.has_meeting and not @inevitable.dominates(step, parent)
+  is_long_and_shared = @shape.is_meeting(step) and stretch.written_weight() >= @min_shared
+  is_long_and_shared and @stands_alone(step) and (is_far or is_one_ending)
 }
 
 // How many steps each step dominates, counting itself.
@@ -103,9 +142,12 @@ fn post_dominators(chart: Chart) -> Dominators {
   edges.reversed().dominators(finish)
 }
 
+// Ending steps are left out, since they're counted with the steps that lead to them.
 fn Divider.kept_children(self, step: Size) -> List<Size> {
-  @shape.children(step).filter(child => not @heads.has(child))
+  @shape.children(step).filter(child => not @heads.has(child) and not @is_ending(child))
 }
+
+fn Divider.is_ending(self, step: Size) -> Bool { @chart.steps[step].is_ending() }
 
 fn Divider.stands_alone(self, step: Size) -> Bool { @stretches[step].scope == @shape.rank(step) }
 
@@ -128,17 +170,11 @@ fn Divider.kept_successors(self, step: Size) -> List<Size> {
 
 // The weight that an article would have from this step on.
 fn Divider.weigh_from(self, first: Size) -> Int {
-  steps = graph.reachable([first], step => {
-    @kept_successors(step).filter(target => not @chart.is_reply(step, target))
-  })
-
-  steps.keys().sum(step => {
-    reply_count = @kept_successors(step).count(target => @chart.is_reply(step, target))
-    weight_of(@chart.steps[step]) + reply_count
-  })
+  steps = graph.reachable([first], step => @kept_successors(step))
+  steps.keys().sum(step => weight_of(@chart.steps[step]))
 }
 
-fn Divider.measure(self, step: Size) -> Stretch {
+fn Divider.measure(edit self, step: Size) {
   var stretch = Stretch {
     weight: weight_of(@chart.steps[step]),
     short_weight: @short_weight(step),
@@ -146,30 +182,52 @@ fn Divider.measure(self, step: Size) -> Stretch {
   }
 
   for target in @kept_successors(step) {
+    if @is_ending(target) { stretch.endings.add(target) }
     if not @is_short(target) {
       stretch.scope = min(stretch.scope, @shape.scope_of(step, target))
     }
   }
 
   for child in @shape.children(step) {
-    is_meeting = @shape.is_meeting(child) and not @chart.steps[child].is_ending()
-    if is_meeting or @stretches[child].has_meeting { stretch.has_meeting = true }
+    if @is_ending(child) { continue }
+    if @shape.is_meeting(child) or @stretches[child].has_meeting { stretch.has_meeting = true }
     if @heads.has(child) { continue }
     stretch.size += @stretches[child].size
     stretch.weight += @stretches[child].weight
     stretch.scope = min(stretch.scope, @stretches[child].scope)
+
+    // The smaller set goes into the larger, or a long chain would take quadratic time.
+    var endings = replace(edit @stretches[child].endings, Set())
+    if endings.size > stretch.endings.size { swap(edit endings, edit stretch.endings) }
+    stretch.endings.add_all(endings)
   }
 
-  stretch
+  @stretches[step] = stretch
+}
+
+// How many steps would be written for a step and these children of it, in one article.
+fn Divider.size_together(self, step: Size, children: [Size]) -> Int {
+  var endings = Set.of(@kept_successors(step).filter(target => @is_ending(target)))
+
+  // As in `measure`, the largest set isn't gone through.
+  fullest = children.max_by(child => @stretches[child].endings.size) else return 1 + endings.size
+  for child in children {
+    if child != fullest { endings.add_all(@stretches[child].endings) }
+  }
+
+  most = @stretches[fullest].endings
+  ending_count = most.size + endings.count(ending => not most.has(ending))
+  1 + children.sum(child => @stretches[child].size) + ending_count
 }
 
 // If a question's branches don't fit in one article, the longest stays and the other long ones go.
 fn Divider.move_long_branches(edit self, step: Size) {
   children = @kept_children(step)
-  if 1 + children.sum(child => @stretches[child].size) <= @limits.max_steps { return }
-  longest = children.max_by(child => @stretches[child].size)
+  if children.size < 2 or @size_together(step, children) <= @limits.max_steps { return }
+  longest = children.max_by(child => @stretches[child].written_size())
   for child in children {
-    is_long_branch = not @shape.is_meeting(child) and @stretches[child].size > max_case_steps
+    is_long_branch =
+      not @shape.is_meeting(child) and @stretches[child].written_size() > max_case_steps
     if is_long_branch and child != longest and @stands_alone(child) { @heads.add(child) }
   }
 }

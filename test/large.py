@@ -8,6 +8,10 @@ LARGE = {
     "one long chain": ([[at + 1] for at in range(N)] + [[]], [0]),
     "a ladder of retries": ([[at + 1, at // 2, N] for at in range(N)] + [[]], [0]),
     "branches within branches": ([[at + 1, 2 * N - at] for at in range(N)] + [[N + at + 1] for at in range(N)] + [[]], [0]),
+    "a ladder with an instruction and an ending at each rung": (
+        [[N + at, min(at + 1, N)] for at in range(N)] + [[2 * N + at] for at in range(N)] + [[]] * N,
+        [0],
+    ),
     "a full tree": ([[2 * at + 1, 2 * at + 2] if 2 * at + 2 < N else [] for at in range(N)], [0]),
     "one huge question": ([list(range(1, N))] + [[N]] * (N - 1) + [[]], [0]),
     "many flows with one ending": ([[2000]] * 2000 + [[at + 1] for at in range(2000, 2010)] + [[]], range(2000)),
