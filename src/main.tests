@@ -959,3 +959,27 @@ test "a shared ending gets an article, even if an instruction leads to its last 
     expect saved_names(with_watch) == ["the-app-crashes", "remove-the-app"]
   })
 }
+
+test "an exporter may write every field of every step" with scenarios {
+  with_tool(() => {
+    write_file(
+      "nulls.json",
+      """
+        \{"flows": [\{"title": "Dark lamp", "start": "bulb"}], "steps": [
+          \{"id": "bulb", "kind": "instruction", "text": "Change the bulb.", "next": "lit",
+           "title": null, "warnings": null, "answers": null},
+          \{"id": "lit", "kind": "question", "text": "Does it light?", "next": null, "warnings": null,
+           "answers": [\{"label": "Yes", "next": "done"}, \{"label": "No", "next": "fuse"}]},
+          \{"id": "fuse", "kind": "question", "text": "Has the fuse blown?", "answers": null},
+          \{"id": "done", "kind": "ending", "text": "The lamp is fixed.", "next": null,
+           "warnings": null, "answers": null}
+        ]}
+        """,
+    )
+
+    expect run_command("nulls.json out") == CommandResult {
+      exit_code: 1,
+      stdout: "wrote dark-lamp.md\ndead end: step \"fuse\" leads nowhere\n",
+    }
+  })
+}
