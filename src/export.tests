@@ -1,4 +1,4 @@
-import ./samples { Spelling }
+import ./samples { Spelling, edited, paths_in }
 
 fn source_with(steps: Str) -> Text {
   `{"flows": [{"title": "Fix it", "start": "a"}], "steps": [` + steps + "]}"
@@ -132,6 +132,36 @@ test "two flows are refused just if their titles are alike in any case, wherever
       expect source_refusal(source) == "flow {json.quote(second.text)}: another flow has this title"
     } else {
       expect parse(source).flow_titles[2] == second.text.replace("\r", "")
+    }
+  }
+}
+
+// Each kind of step has every field here, so some are null, or empty.
+const every_field = """
+  \{"flows": [\{"title": "Fix it", "start": "a"}], "steps": [
+    \{"id": "a", "kind": "instruction", "text": "A", "title": "One", "warnings": ["Hot."],
+     "next": "b", "answers": []},
+    \{"id": "b", "kind": "question", "text": "B", "title": "Two", "warnings": ["Wet."],
+     "next": null, "answers": [\{"label": "Yes", "next": "c"}]},
+    \{"id": "c", "kind": "ending", "text": "C", "title": "Three", "warnings": ["Dry."],
+     "next": null, "answers": []}
+  ]}
+  """
+
+fn accepted(source: Str) -> Export? {
+  parse(source) catch _ { return none }
+}
+
+test "a null gives just what leaving its field out gives, and is refused in a list" {
+  expect parse(every_field) succeeds
+  for path in paths_in(json.parse(every_field).tree()) {
+    name = path.last() else continue
+    with_null = accepted(edited(every_field, path, :null))
+    expect (with_null is not none)
+      == (path[0] == "steps" and name is "title" | "warnings" | "next" | "answers")
+
+    if name.to_int() is none {
+      expect with_null == accepted(edited(every_field, path, none))
     }
   }
 }

@@ -1,5 +1,5 @@
 import unicode
-import ./samples { Spelling, sketch }
+import ./samples { Spelling, edited, paths_in, sketch }
 
 // No flow leads to x or y.
 fn with_entries(entries: Str) -> Plan {
@@ -43,6 +43,26 @@ test "a plan with a missing, unknown or misplaced field is refused" {
   )
 
   expect parse(source, sketch("a>b b")) fails BadPlan { .. }
+}
+
+const every_field = """
+  \{"articles": [
+    \{"start": "b", "flow": null, "title": "B", "file": "b.md"},
+    \{"start": null, "flow": "Flow a", "title": null, "file": "a.md"}
+  ]}
+  """
+
+fn accepted(source: Str) -> Plan? {
+  parse(source, sketch("a>b b")) catch _ { return none }
+}
+
+test "a null gives just what leaving its field out gives, and is refused in a list" {
+  expect accepted(every_field) is not none
+  for path in paths_in(json.parse(every_field).tree()) {
+    name = path.last() else continue
+    expect accepted(edited(every_field, path, :null))
+      == if name.to_int() is none { accepted(edited(every_field, path, none)) } else { none }
+  }
 }
 
 test "an entry has to start at a step where no flow does" {

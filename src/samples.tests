@@ -1,4 +1,5 @@
 // Short ways for tests to make exports.
+import json { Tree }
 import ./chart { Chart, Screen, Step }
 import ./export { Export, Source }
 
@@ -125,4 +126,30 @@ pub table Spelling | text: Str                       | look: Str {
   double_s         | "STRASSE"                       | "STRASSE"
   emoji            | "⚠\u{fe0f} Hot"                 | "⚠ Hot"
   symbol           | "⚠ Hot"                         | "⚠ Hot"
+}
+
+// The path to each value in some JSON, beginning with the whole.
+pub fn paths_in(tree: Tree) -> List<List<Text>> {
+  var paths: List<List<Text>> = [[]]
+  match tree {
+    :list(items) => for at, item in items { paths.append(paths_under("{at}", item)) }
+    :object(fields) => for at, name in fields.names {
+      paths.append(paths_under(name, fields.values[at]))
+    }
+    else => {}
+  }
+
+  paths
+}
+
+fn paths_under(name: Text, tree: Tree) -> List<List<Text>> {
+  paths_in(tree).map(path => [name] + path)
+}
+
+// The same JSON with this value at a path, or with nothing there.
+pub fn edited(source: Str, path: [Text], value: Tree?) -> Text {
+  var tree = json.parse(source).tree()
+  steps = path.map(step => step[..])
+  if value is some(given) { _ = tree.put_at(steps, given) } else { _ = tree.remove_at(steps) }
+  tree.json()
 }
