@@ -24,6 +24,7 @@ None.
 11. Once an article is rendered, I can tell which lines are warnings and which are the step.
 12. I get the same articles whether answers share one `ending` step or each has a copy of it, unless that
     step starts an article.
+13. A null in a field that may be left out gives just what leaving it out gives.
 
 ## Other rules
 - An export is refused if it has an unknown field, no flows, two steps with one id, a question with two

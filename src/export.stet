@@ -18,14 +18,15 @@ data FlowJson { title: Text, start: Text }
 data AnswerJson { label: Text, next: Text? }
 type Kind = instruction | question | ending
 
+// A field that may be left out is optional, and has no default, so that it may be null too.
 data StepJson {
   id: Text,
   kind: Kind,
   text: Text,
   title: Text?,
-  warnings: List<Text> = [],
+  warnings: List<Text>?,
   next: Text?,
-  answers: List<AnswerJson> = [],
+  answers: List<AnswerJson>?,
 }
 
 ExportJson is Json
@@ -63,16 +64,18 @@ spec fn is_title_of(title: Text?, given: StepJson) -> Bool {
 }
 
 spec fn is_screen_of(screen: Screen, given: StepJson) -> Bool {
+  warnings = given.warnings else []
+  answers = given.answers else []
   is_tidied(screen.text, given.text)
-    and screen.warnings.size == given.warnings.size
-    and (every at, warning in given.warnings { is_tidied(screen.warnings[at], warning) })
-    and screen.answers.size == given.answers.size
-    and every at, answer in given.answers { is_tidied(screen.answers[at], answer.label) }
+    and screen.warnings.size == warnings.size
+    and (every at, warning in warnings { is_tidied(screen.warnings[at], warning) })
+    and screen.answers.size == answers.size
+    and every at, answer in answers { is_tidied(screen.answers[at], answer.label) }
 }
 
 spec fn are_ways_of(ids: [Text?], given: StepJson) -> Bool {
-  if not given.answers.is_empty() {
-    return given.next is none and ids == given.answers.map(answer => answer.next)
+  if given.answers is some(answers) and not answers.is_empty() {
+    return given.next is none and ids == answers.map(answer => answer.next)
   }
 
   if given.kind == :ending { given.next is none and ids.is_empty() } else { ids == [given.next] }
@@ -156,14 +159,15 @@ fn StepJson.next_ids(self) -> List<Text?> {
     fail invalid("step", @id, "only an instruction may have a next step")
   }
 
-  if not @answers.is_empty() and @kind != :question {
+  answers = @answers else []
+  if not answers.is_empty() and @kind != :question {
     fail invalid("step", @id, "only a question may have answers")
   }
 
   match @kind {
     :instruction => [@next]
-    :question if @answers.is_empty() => [none]  // The reader is stuck here.
-    :question => @answers.map(answer => answer.next)
+    :question if answers.is_empty() => [none]  // The reader is stuck here.
+    :question => answers.map(answer => answer.next)
     :ending => []
   }
 }
@@ -171,12 +175,12 @@ fn StepJson.next_ids(self) -> List<Text?> {
 fn StepJson.screen(self) -> Screen {
   claim if succeeds { is_screen_of(result, self) }
 
-  answers = @answers.map(answer => @tidied("an answer", answer.label))
+  answers = (@answers else []).map(answer => @tidied("an answer", answer.label))
   if Set.of(answers.map(likeness.key)).size < answers.size {
     fail invalid("step", @id, "two answers have the same label")
   }
 
-  warnings = @warnings.map(warning => @tidied("a warning", warning))
+  warnings = (@warnings else []).map(warning => @tidied("a warning", warning))
   Screen { warnings, text: @tidied("its text", @text), answers }
 }
 
