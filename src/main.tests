@@ -983,3 +983,33 @@ test "an exporter may write every field of every step" with scenarios {
     }
   })
 }
+
+const bulb = """
+  \{"flows": [\{"title": "Dark lamp", "start": "bulb"}], "steps": [
+    \{"id": "bulb", "kind": "instruction", "text": "Change the bulb.", "next": "done"},
+    \{"id": "done", "kind": "ending", "text": "The lamp is fixed."}
+  ]}
+  """
+
+test "a plan with an unknown field is refused at its first wrong entry" with scenarios {
+  with_tool(() => {
+    (start, message) = each(
+      (
+        "done",
+        `entry 2, flow "Dark lamp": "fiel": line 1: fiel isn't allowed here. Did you mean file?`,
+      ),
+      ("zz", `entry 1, step "zz": it isn't a step`),
+    )
+
+    entries = `{"start": "START", "title": "Finish"}, {"flow": "Dark lamp", "fiel": "lamp.md"}`
+    expect run_with_plan(bulb, entries.replace("START", start))
+      == CommandResult { exit_code: 2, stderr: "unflow: plan.json: {message}\n" }
+  })
+}
+
+test "an export's unknown field is named" with scenarios {
+  with_tool(() => {
+    expect refusal(bulb.replace(`"id": "done"`, `"colour": "red", "id": "done"`))
+      == `"steps[1].colour": line 3: the name at column 4 isn't allowed here`
+  })
+}
