@@ -165,3 +165,12 @@ test "a null gives just what leaving its field out gives, and is refused in a li
     }
   }
 }
+
+test "an unknown field is named, wherever it is" {
+  name = each("colour", "größe", "a b")
+  value = each(json.Tree.null, json.Tree.text("red"))
+  places: List<List<Text>> = [[], ["flows", "0"], ["steps", "2"], ["steps", "1", "answers", "0"]]
+  for place in places {
+    expect source_refusal(edited(every_field, place + [name], value)).contains("{name}\"")
+  }
+}

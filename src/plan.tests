@@ -222,3 +222,74 @@ test "a name is allowed even if its title has an apostrophe between a letter and
 test "any name that the program makes is allowed" (picks: List<u8>) {
   expect_its_names_allowed(picks.map(pick => name_pieces[Int(pick) % name_pieces.size]).join(""))
 }
+
+// Each of these is wrong wherever it comes in a plan.
+fn wrong_entries() -> List<Text> {
+  [
+    entry("zz", "Z"),
+    flow_entry("Flow b", "B.md"),
+    `{}`,
+    `{"start": "y", "title": "Y", "colour": "red"}`,
+    `{"start": "y", "title": "Y", "colour": null}`,
+    `{"flow": "Flow b", "fiel": "b.md"}`,
+    `{"start": 4, "title": "Y"}`,
+    `{"start": "y", "title": ["Y"]}`,
+    `{"start": "y", "title": "Y", "file": false}`,
+    `{"start": "y", "title": "Y", "title": "Y"}`,
+    `{"start": "y", "title": "\ud800"}`,
+    `{"start": "y", "title": "Y", "\ud800": 1}`,
+    `{"start": "y", "title": ` + "[".repeat(20_000) + "]".repeat(20_000) + "}",
+    "null",
+    "1e999",
+    `"y"`,
+    `["y", "Y"]`,
+  ]
+}
+
+fn expect_names_entry(message: Str, number: Int) {
+  expect message.starts_with("entry {number},") or message.starts_with("entry {number}:")
+  expect not message.contains("articles[")
+}
+
+test "a plan is refused at its first wrong entry, whatever is wrong with it or comes after it" {
+  sound: List<Text> = [entry("c", "C"), flow_entry("Flow a", "a.md")]
+  count = each(0..=sound.size)
+  for first in wrong_entries() {
+    for later in wrong_entries() + [entry("d", "D")] {
+      expect_names_entry(refusal((sound[..count] + [first, later]).join(", ")), count + 1)
+    }
+  }
+}
+
+fn source_refusal(source: Str) -> Text {
+  _ = parse(source, sketch("a>b b")) catch BadPlan(e) { return e.message }
+  "accepted"
+}
+
+test "a wrong entry is named even if the rest of the plan is wrong too" {
+  around = each(
+    `{"colour": 1, "articles": [ENTRY]}`,
+    `{"articles": [ENTRY], "colour": 1}`,
+    `{"articles": [ENTRY], "articles": []}`,
+  )
+
+  for wrong in wrong_entries() {
+    expect_names_entry(source_refusal(around.replace("ENTRY", wrong)), 1)
+  }
+}
+
+test "an entry isn't blamed for a file that's named after a later, malformed one's title" {
+  title = "Cafe'\u{301}"
+  first = flow_entry("Flow a", naming.file_names([title])[0])
+  expect_names_entry(refusal(first), 1)
+  expect_names_entry(refusal("{first}, \{\"start\": 4, \"title\": {json.quote(title)}}"), 2)
+}
+
+test "an unknown field is named, wherever it is" {
+  name = each("colour", "größe", "a b")
+  value = each(json.Tree.null, json.Tree.text("red"))
+  places: List<List<Text>> = [[], ["articles", "0"], ["articles", "1"]]
+  for place in places {
+    expect source_refusal(edited(every_field, place + [name], value)).contains("{name}\"")
+  }
+}
