@@ -74,8 +74,8 @@ None.
 - A planned article is laid out as one more flow, after the export's and in the plan's order, so its step
   is written nowhere else. If no flow leads to the step, the entry holds back its `file`, and not its
   title, so another article may get that title and the name that it makes.
-- A plan is refused at its first wrong entry, which is named by its position, counting from 1. As in an
-  export, a null is a missing field. A `start` or a `file` isn't trimmed.
+- A wrong entry in a plan is named ahead of a mistake outside the entries, such as an unknown field beside
+  `articles`. As in an export, a null is a missing field. A `start` or a `file` isn't trimmed.
 - An article that isn't a flow's or planned takes its first step's `title`, or else that step's first
   sentence. If an untitled first step has warnings, the article is "Next steps", the second such is
   "Next steps 2", and so on in the order of the "wrote" lines. Later parts aren't counted, and nor is an

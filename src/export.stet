@@ -95,7 +95,7 @@ pub fn parse(source: [u8]) -> Export {
   claim if succeeds { is_read_from(result, source) and result.chart.is_whole() }
 
   // Unknown fields are refused, since skipping a misspelled "warnings" would lose a warning.
-  export = json.decode_strict<ExportJson>(source) catch e { fail Invalid { message: "{e}" } }
+  export = json.decode_strict<ExportJson>(source) catch e { fail Invalid { message: describe(e) } }
   if export.flows.is_empty() { fail Invalid { message: "there are no flows" } }
 
   positions = positions_of(export.steps)
@@ -131,6 +131,11 @@ pub fn parse(source: [u8]) -> Export {
   }
 
   Export { chart: Chart { steps, starts }, sources, flow_titles }
+}
+
+// An error's own text is made for a log, so it leaves out an unknown field's name.
+pub fn describe(error: json.Error) -> Text {
+  if error.path.is_empty() { "{error.reason}" } else { "\"{error.path}\": {error.reason}" }
 }
 
 fn positions_of(steps: [StepJson]) -> Map<Text, Size> {

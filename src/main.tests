@@ -994,10 +994,7 @@ const bulb = """
 test "a plan with an unknown field is refused at its first wrong entry" with scenarios {
   with_tool(() => {
     (start, message) = each(
-      (
-        "done",
-        `entry 2, flow "Dark lamp": "fiel": line 1: fiel isn't allowed here. Did you mean file?`,
-      ),
+      ("done", `entry 2, flow "Dark lamp": "fiel": isn't allowed here. Did you mean file?`),
       ("zz", `entry 1, step "zz": it isn't a step`),
     )
 

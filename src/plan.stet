@@ -18,6 +18,7 @@ data PlanJson { articles: List<EntryJson> }
 data EntryJson { start: Text?, flow: Text?, title: Text?, file: Text? }
 
 PlanJson is Json
+EntryJson is Json
 
 // The plan has all that its entries ask for, and its articles and their names all come from those.
 pub spec fn is_read_from(plan: Plan, source: [u8], flows: Export) -> Bool {
@@ -70,20 +71,67 @@ spec fn adds_nothing(plan: Plan, entries: [EntryJson], flows: Export) -> Bool {
 pub fn parse(source: [u8], flows: Export) -> Plan {
   claim if succeeds { is_read_from(result, source, flows) }
 
-  given = json.decode_strict<PlanJson>(source) catch e { fail BadPlan { message: "{e}" } }
-  var checker = Checker(flows), plan = Plan {}
-  for at, entry in given.articles {
-    invariant checker.is_for(flows) and adds_nothing(plan, given.articles, flows)
+  given = json.decode_strict<PlanJson>(source) catch e {
+    refuse_wrong_entry(source, flows)
+    fail BadPlan { message: export.describe(e) }
+  }
 
-    plan.add(entry, given.articles, flows, edit checker) catch e {
-      fail BadPlan { message: "entry {at + 1}{entry.subject()}: {e.reason}" }
-    }
+  from_entries(given.articles, flows)
+}
+
+// `faults` says what's wrong with the JSON of the entries at those positions.
+fn from_entries(entries: [EntryJson], flows: Export, faults: Map<Size, Text> = Map()) -> Plan {
+  claim if succeeds {
+    (every entry in entries { is_kept(entry, result, flows) })
+      and adds_nothing(result, entries, flows)
+  }
+
+  var checker = Checker(flows), plan = Plan {}
+  for at, entry in entries {
+    invariant checker.is_for(flows) and adds_nothing(plan, entries, flows)
+
+    if faults.get(at) is some(reason) { fail entry.refusal(at, reason) }
+    plan.add(entry, entries, flows, edit checker) catch e { fail entry.refusal(at, e.reason) }
   }
 
   plan
 }
 
+// For a plan that can't be decoded as a whole, fails at its first wrong entry, if it has one. That
+// may come before the one that couldn't be decoded.
+fn refuse_wrong_entry(source: [u8], flows: Export) {
+  any_json = json.Options { allow_duplicates: true, keep_deeper_raw: true }
+  document = json.parse_with(source, any_json) catch _ { return }
+  members = document.root().as_object() else return
+  articles = members.first_where(member => member.name == "articles") else return
+  nodes = articles.value.as_list() else return
+  var entries = List<EntryJson>(), faults = Map<Size, Text>()
+  for at, node in nodes.list() {
+    entries.push(node.decode_strict<EntryJson>() catch e {
+      path = e.path.trim_prefix("articles[{at}]").trim_prefix(".")
+      faults[at] = export.describe(json.Error { ..e, path })
+      salvage(node)
+    })
+  }
+
+  _ = from_entries(entries, flows, faults)
+}
+
+// Enough of a malformed entry to name it, and to allow a `file` that's named after its title.
+fn salvage(entry: json.Node) -> EntryJson {
+  EntryJson {
+    start: entry.at("start").as_text(),
+    flow: entry.at("flow").as_text(),
+    title: entry.at("title").as_text(),
+    file: none,
+  }
+}
+
 data Mistake { reason: Text }
+
+fn EntryJson.refusal(self, at: Size, reason: Str) -> BadPlan {
+  BadPlan { message: "entry {at + 1}{@subject()}: {reason}" }
+}
 
 fn EntryJson.subject(self) -> Text {
   if @start is some(id) { return ", step {json.quote(id)}" }
