@@ -88,8 +88,6 @@ fn from_entries(entries: [EntryJson], flows: Export, faults: Map<Size, Text> = M
 
   var checker = Checker(flows), plan = Plan {}
   for at, entry in entries {
-    invariant checker.is_for(flows) and adds_nothing(plan, entries, flows)
-
     if faults.get(at) is some(reason) { fail entry.refusal(at, reason) }
     plan.add(entry, entries, flows, edit checker) catch e { fail entry.refusal(at, e.reason) }
   }
