@@ -68,8 +68,8 @@ None.
 - In deciding whether branches fit, which is longest and which have over five steps, and against
   `--min-shared`, an `ending` step counts each time that it would be written, whatever else leads to it.
   That's once for each answer that leads straight to it, and once for all the instructions that do. It
-  doesn't count if it starts an article. Any other step counts only for a branch or a stretch that has
-  every way to it.
+  doesn't count if it starts an article. Any other step counts toward a branch, or a stretch that one
+  flow's branches share, only if every way to it goes through that.
 - What's still too long is cut between numbered steps into "Title", "Title (part 2)" and so on.
 - A planned article is laid out as one more flow, after the export's and in the plan's order, so its step
   is written nowhere else. If no flow leads to the step, the entry holds back its `file`, and not its
