@@ -1,20 +1,34 @@
-// These tests run the real main on a simulated machine.
+// Scenes run the real main on a simulated machine. This file has the helpers that run it, and the
+// scenes about the command line and saving. Those on other subjects are in scenes/.
+import json
 import server/scenarios {
   CommandResult, check_all_or_nothing, check_concurrent, read_file, run_command, write_file,
 }
+import ./scenes/exports { Sample, instruction, lamp, sample }
 
-const lamp = `{"flows": [{"title": "Lamp", "start": "a"}], "steps": [`
-  + `{"id": "a", "kind": "instruction", "text": "Plug it in.", "next": "b"},`
-  + `{"id": "b", "kind": "ending", "text": "It works."}]}`
+// The machine starts with a sound export, and a file that isn't valid JSON.
+pub fn with_tool(scene: fn()) {
+  lamp_json = json.encode(lamp)
+  scenarios.run(main, autostart: false, files: [("lamp.json", lamp_json), ("bad.json", "[")], scene)
+}
 
-fn with_tool(scene: fn()) {
-  scenarios.run(main, autostart: false, files: [("lamp.json", lamp), ("bad.json", "[")], scene)
+// Converts an export into the folder "out". `plan` is a plan's entries, in JSON.
+pub fn run_on(export: Sample, options: Str = "", plan: Str? = none) -> CommandResult {
+  run_on_json(json.encode(export), options, plan)
+}
+
+pub fn run_on_json(export_json: Str, options: Str = "", plan: Str? = none) -> CommandResult {
+  write_file("export.json", export_json)
+  entries = plan else return run_command("export.json out {options}")
+  write_file("plan.json", `{"articles": [` + entries + "]}")
+  run_command("export.json out --plan plan.json {options}")
 }
 
 test "a sound export is saved, with no findings" with scenarios {
   with_tool(() => {
-    expect run_command("lamp.json out") == CommandResult { stdout: "wrote lamp.md\n" }
-    expect read_file("out/lamp.md") == "# Lamp\n\n1. Plug it in.\n\n2. It works. *Stop here.*\n"
+    expect run_command("lamp.json out") == CommandResult { stdout: "wrote dark-lamp.md\n" }
+    expect read_file("out/dark-lamp.md")
+      == "# Dark lamp\n\n1. Change the bulb.\n\n2. The lamp is fixed. *Stop here.*\n"
   })
 }
 
@@ -30,44 +44,23 @@ test "an export that's missing or malformed is refused" with scenarios {
 test "a limit that nothing could meet is refused" with scenarios {
   with_tool(() => {
     expect run_command("lamp.json out {each("--max-steps", "--max-depth")} 0").exit_code == 2
-    expect read_file("out/lamp.md") is none
-  })
-}
-
-test "findings are printed, and the exit code is 1" with scenarios {
-  with_tool(() => {
-    write_file("cut.json", lamp.replace(`, "next": "b"`, ""))
-    expect run_command("cut.json out") == CommandResult {
-      exit_code: 1,
-      stdout: "wrote lamp.md\n"
-        + "dead end: step \"a\" leads nowhere\nunreachable: no flow leads to step \"b\"\n",
-    }
-  })
-}
-
-test "a loop with no way out is a finding by itself" with scenarios {
-  with_tool(() => {
-    write_file("loop.json", lamp.replace(`"kind": "ending"`, `"kind": "instruction", "next": "a"`))
-    expect run_command("loop.json out") == CommandResult {
-      exit_code: 1,
-      stdout: "wrote lamp.md\ndead end: there's no way out of the loop through \"a\", \"b\"\n",
-    }
+    expect read_file("out/dark-lamp.md") is none
   })
 }
 
 test "a file that's in the folder's place is left alone" with scenarios {
   with_tool(() => {
     expect run_command("lamp.json lamp.json").exit_code == 3
-    expect read_file("lamp.json") == lamp
+    expect read_file("lamp.json") == json.encode(lamp)
   })
 }
 
 test "a folder that has files is left alone" with scenarios {
   with_tool(() => {
-    write_file("out/lamp.md", "edited by hand")
+    write_file("out/dark-lamp.md", "edited by hand")
     expect run_command("lamp.json out")
       == CommandResult { exit_code: 3, stderr: "unflow: can't save out: it already exists\n" }
-    expect read_file("out/lamp.md") == "edited by hand"
+    expect read_file("out/dark-lamp.md") == "edited by hand"
   })
 }
 
@@ -139,8 +132,7 @@ test "nobody is told to erase their phone before they've been warned" with scena
 
 // Converts an export that has no findings, and returns the names of the files, without ".md".
 fn saved_names(export_text: Str, options: Str = "") -> List<Text> {
-  write_file("export.json", export_text)
-  ran = run_command("export.json out {options}")
+  ran = run_on_json(export_text, options)
   expect ran.exit_code == 0
   ran.stdout.lines().map(line => "{line.trim_prefix("wrote ").trim_suffix(".md")}")
 }
@@ -261,8 +253,7 @@ test "a moved branch isn't named after a step that has warnings" with scenarios 
 
 // Returns what's said about an export that has to be refused.
 fn refusal(export_text: Str) -> Text {
-  write_file("export.json", export_text)
-  ran = run_command("export.json out")
+  ran = run_on_json(export_text)
   expect ran.exit_code == 2 and ran.stdout.is_empty()
   ran.stderr.trim_prefix("unflow: export.json: ").trim_suffix("\n")
 }
@@ -430,12 +421,6 @@ test "a shared menu that counts as less than --min-shared is repeated" with scen
   })
 }
 
-fn run_with_plan(export_text: Str, entries: Str, options: Str = "") -> CommandResult {
-  write_file("export.json", export_text)
-  write_file("plan.json", `{"articles": [` + entries + "]}")
-  run_command("export.json out --plan plan.json {options}")
-}
-
 const dark_lamp = """
   \{"flows": [\{"title": "The lamp is dark", "start": "plug"}], "steps": [
     \{"id": "plug", "kind": "instruction", "text": "Plug it in.", "next": "lit"},
@@ -453,7 +438,7 @@ test "an article may be planned at an ending, or at a step with warnings in a lo
       `{"start": "done", "title": " All done "}, {"start": "bulb", "title": "About the bulb"},`
         + `{"flow": "the LAMP  is dark", "file": "lampe-éteinte.md"}`
 
-    expect run_with_plan(dark_lamp, entries) == CommandResult {
+    expect run_on_json(dark_lamp, plan: entries) == CommandResult {
       stdout: "wrote lampe-éteinte.md\nwrote all-done.md\nwrote about-the-bulb.md\n",
     }
 
@@ -505,7 +490,7 @@ test "a plan with a mistake is refused, and nothing is saved" with scenarios {
       ),
     )
 
-    expect run_with_plan(no_sync, entry)
+    expect run_on_json(no_sync, plan: entry)
       == CommandResult { exit_code: 2, stderr: "unflow: plan.json: entry 1, {message}\n" }
     expect read_file("out/no-sync.md") is none
   })
@@ -517,7 +502,7 @@ test "a plan that's missing or malformed is refused" with scenarios {
       == CommandResult { exit_code: 2, stderr: "unflow: \"x\": no such file or folder\n" }
     malformed = run_command("lamp.json out --plan bad.json")
     expect malformed.exit_code == 2 and malformed.stderr.starts_with("unflow: bad.json: ")
-    expect read_file("out/lamp.md") is none
+    expect read_file("out/dark-lamp.md") is none
   })
 }
 
@@ -525,7 +510,7 @@ const network_entry = `{"start": "router", "title": "Check your connection", "fi
 
 test "links use a planned file, and what its article shares gets one of its own" with scenarios {
   with_tool(() => {
-    expect run_with_plan(no_sync, network_entry) == CommandResult {
+    expect run_on_json(no_sync, plan: network_entry) == CommandResult {
       stdout: "wrote no-sync.md\nwrote network.md\nwrote quit-the-app.md\n"
         + "to name: quit-the-app.md starts at step \"quit\"\n",
     }
@@ -563,7 +548,7 @@ test "other articles give way to a planned title and file, and its parts follow 
       """
 
     entry = `{"start": "wipe1", "title": "START OVER", "file": "reset.md"}`
-    expect run_with_plan(reset, entry, "--max-steps 4") == CommandResult {
+    expect run_on_json(reset, "--max-steps 4", plan: entry) == CommandResult {
       stdout: "wrote reset-2.md\nwrote no-sound.md\nwrote reset.md\n"
         + "wrote start-over-part-2.md\nwrote start-over-2.md\n"
         + "to name: start-over-part-2.md starts at step \"wipe5\"\n"
@@ -590,7 +575,7 @@ test "an unreachable entry holds back its file, but not its title, and is still 
 
     title = each("Fax trouble", "Quit the app")
     entry = "\{\"start\": \"fax\", \"title\": \"{title}\", \"file\": \"quit-the-app.md\"}"
-    expect run_with_plan(fax, entry) == CommandResult {
+    expect run_on_json(fax, plan: entry) == CommandResult {
       exit_code: 1,
       stdout: "wrote no-sync.md\nwrote no-upload.md\nwrote quit-the-app-2.md\n"
         + "unreachable: no flow leads to step \"fax\"\n"
@@ -617,7 +602,7 @@ test "another article may get an unreachable entry's title, and the name that it
       """
 
     entry = `{"start": "fax", "title": "Contact support"}`
-    expect run_with_plan(support, entry, "--min-shared 2") == CommandResult {
+    expect run_on_json(support, "--min-shared 2", plan: entry) == CommandResult {
       exit_code: 1,
       stdout: "wrote paper-jam.md\nwrote noise.md\nwrote contact-support.md\n"
         + "unreachable: no flow leads to step \"fax\"\n",
@@ -645,7 +630,7 @@ test "a plan with no entries only adds the titles that are left to name" with sc
     wrote = "wrote phone-is-slow.md\nwrote phone-freezes.md\n"
       + "wrote next-steps.md\nwrote update-the-app.md\nwrote calls.md\n"
 
-    expect run_with_plan(slow, "") == CommandResult {
+    expect run_on_json(slow, plan: "") == CommandResult {
       stdout: wrote
         + "to name: next-steps.md starts at step \"erase\"\n"
         + "to name: update-the-app.md starts at step \"update\"\n",
@@ -657,16 +642,23 @@ test "a plan with no entries only adds the titles that are left to name" with sc
 
 test "a later part is left to name, even if its step's title is the same" with scenarios {
   with_tool(() => {
-    titled = lamp.replace(`"id": "b"`, `"id": "b", "title": "Lamp (part 2)"`)
-    expect run_with_plan(titled, "", "--max-steps 1").stdout
-      == "wrote lamp.md\nwrote lamp-part-2.md\nto name: lamp-part-2.md starts at step \"b\"\n"
+    var titled = copy lamp
+    titled.step("done").title = "Dark lamp (part 2)"
+    expect run_on(titled, "--max-steps 1", plan: "").stdout
+      == "wrote dark-lamp.md\nwrote dark-lamp-part-2.md\n"
+        + "to name: dark-lamp-part-2.md starts at step \"done\"\n"
   })
 }
 
 test "an id that's left to name is quoted as in a finding" with scenarios {
   with_tool(() => {
-    odd = lamp.replace(`"b"`, `"b\"\n\u009b\u202e"`).replace(`"ending"`, `"instruction"`)
-    lines = run_with_plan(odd, "", "--max-steps 1").stdout.lines()
+    odd_id = "b\"\n\u{9b}\u{202e}"
+    odd = sample(
+      [("Lamp", "a")],
+      [instruction("a", "Plug it in.", odd_id), instruction(odd_id, "It works.", none)],
+    )
+
+    lines = run_on(odd, "--max-steps 1", plan: "").stdout.lines()
     id = lines[2].trim_prefix("dead end: step ").trim_suffix(" leads nowhere")
     expect lines[3..] == ["to name: lamp-part-2.md starts at step {id}"]
   })
@@ -696,9 +688,9 @@ const jam_text = """
 // Converts a flow that has no findings, and returns its one article.
 fn only_article(title: Str, start: Str, steps: Str) -> Text? {
   flow = "\{\"title\": \"{title}\", \"start\": \"{start}\"}"
-  write_file("export.json", "\{\"flows\": [{flow}], \"steps\": [{steps}]}")
+  ran = run_on_json("\{\"flows\": [{flow}], \"steps\": [{steps}]}")
   file = title.lower_ascii().replace(" ", "-") + ".md"
-  expect run_command("export.json out") == CommandResult { stdout: "wrote {file}\n" }
+  expect ran == CommandResult { stdout: "wrote {file}\n" }
   read_file("out/{file}")
 }
 
@@ -830,7 +822,7 @@ test "a shared stretch that begins with a range is still called Next steps" with
       ]}
       """
 
-    expect run_with_plan(shared_jam, "") == CommandResult {
+    expect run_on_json(shared_jam, plan: "") == CommandResult {
       stdout: "wrote paper-jam.md\nwrote noise.md\nwrote next-steps.md\n"
         + "to name: next-steps.md starts at step \"open\"\n",
     }
@@ -984,13 +976,6 @@ test "an exporter may write every field of every step" with scenarios {
   })
 }
 
-const bulb = """
-  \{"flows": [\{"title": "Dark lamp", "start": "bulb"}], "steps": [
-    \{"id": "bulb", "kind": "instruction", "text": "Change the bulb.", "next": "done"},
-    \{"id": "done", "kind": "ending", "text": "The lamp is fixed."}
-  ]}
-  """
-
 test "a plan with an unknown field is refused at its first wrong entry" with scenarios {
   with_tool(() => {
     (start, message) = each(
@@ -999,14 +984,14 @@ test "a plan with an unknown field is refused at its first wrong entry" with sce
     )
 
     entries = `{"start": "START", "title": "Finish"}, {"flow": "Dark lamp", "fiel": "lamp.md"}`
-    expect run_with_plan(bulb, entries.replace("START", start))
+    expect run_on(lamp, plan: entries.replace("START", start))
       == CommandResult { exit_code: 2, stderr: "unflow: plan.json: {message}\n" }
   })
 }
 
 test "an export's unknown field is named" with scenarios {
   with_tool(() => {
-    expect refusal(bulb.replace(`"id": "done"`, `"colour": "red", "id": "done"`))
-      == `"steps[1].colour": line 3: the name at column 4 isn't allowed here`
+    colored = json.encode(lamp).replace(`{"id":"done"`, "\n\n  " + `{"colour":"red","id":"done"`)
+    expect refusal(colored) == `"steps[1].colour": line 3: the name at column 4 isn't allowed here`
   })
 }
