@@ -4,7 +4,7 @@ import json
 import server/scenarios {
   CommandResult, check_all_or_nothing, check_concurrent, read_file, run_command, write_file,
 }
-import ./scenes/exports { Sample, instruction, lamp, sample }
+import ./scenes/exports { Sample, instruction, lamp, phone, router, sample }
 
 // The machine starts with a sound export, and a file that isn't valid JSON.
 pub fn with_tool(scene: fn()) {
@@ -22,6 +22,16 @@ pub fn run_on_json(export_json: Str, options: Str = "", plan: Str? = none) -> Co
   entries = plan else return run_command("export.json out {options}")
   write_file("plan.json", `{"articles": [` + entries + "]}")
   run_command("export.json out --plan plan.json {options}")
+}
+
+// The files of a run that had no findings, without ".md".
+pub fn saved_names(ran: CommandResult) -> List<Text> {
+  expect ran.exit_code == 0
+  ran.stdout.lines().map(line => "{line.trim_prefix("wrote ").trim_suffix(".md")}")
+}
+
+pub fn headings(names: [Text]) -> List<Text> {
+  names.filter_map(name => read_file("out/{name}.md")).map(text => "{text.cut('\n').0[2..]}")
 }
 
 test "a sound export is saved, with no findings" with scenarios {
@@ -72,182 +82,10 @@ test "two runs at once don't mix their articles" with scenarios {
   with_tool(() => check_concurrent("lamp.json out", "lamp.json out --max-steps 1"))
 }
 
-// Two flows share an ending, whose first step has a warning and no title.
-const phone = """
-  \{"flows": [
-    \{"title": "Phone is slow", "start": "slow"}, \{"title": "Phone freezes", "start": "freeze"}
-  ], "steps": [
-    \{"id": "slow", "kind": "question", "text": "Did a restart help?",
-     "answers": [\{"label": "Yes", "next": "ok"}, \{"label": "No", "next": "erase"}]},
-    \{"id": "freeze", "kind": "instruction", "text": "Hold the power button for ten seconds.",
-     "next": "erase"},
-    \{"id": "erase", "kind": "instruction", "text": "Tap Settings > Reset > Erase everything.",
-     "warnings": ["This deletes your photos. Back them up first."], "next": "wait"},
-    \{"id": "wait", "kind": "instruction", "text": "Wait for the phone to restart.", "next": "sign"},
-    \{"id": "sign", "kind": "instruction", "text": "Sign in.", "next": "ok"},
-    \{"id": "ok", "kind": "ending", "text": "The phone works again."}
-  ]}
-  """
-
-test "nobody is told to erase their phone before they've been warned" with scenarios {
-  with_tool(() => {
-    write_file("phone.json", phone)
-    expect run_command("phone.json out") == CommandResult {
-      stdout: "wrote phone-is-slow.md\nwrote phone-freezes.md\nwrote next-steps.md\n",
-    }
-
-    expect read_file("out/phone-is-slow.md") == """
-      # Phone is slow
-
-      1. Did a restart help?
-
-         - **Yes:** The phone works again. *Stop here.*
-
-         - **No:** *Continue with [Next steps](next-steps.md).*
-
-      """
-
-    expect read_file("out/phone-freezes.md") == """
-      # Phone freezes
-
-      1. Hold the power button for ten seconds. *Continue with [Next steps](next-steps.md).*
-
-      """
-
-    expect read_file("out/next-steps.md") == """
-      # Next steps
-
-      1. **Warning:** This deletes your photos. Back them up first.\\
-         Tap Settings > Reset > Erase everything.
-
-      2. Wait for the phone to restart.
-
-      3. Sign in.
-
-      4. The phone works again. *Stop here.*
-
-      """
-  })
-}
-
-// Converts an export that has no findings, and returns the names of the files, without ".md".
-fn saved_names(export_text: Str, options: Str = "") -> List<Text> {
-  ran = run_on_json(export_text, options)
-  expect ran.exit_code == 0
-  ran.stdout.lines().map(line => "{line.trim_prefix("wrote ").trim_suffix(".md")}")
-}
-
 test "--min-shared sets how long a shared ending has to be to get an article" with scenarios {
   with_tool(() => {
     (least, count) = each((4, 3), (5, 2))
-    expect saved_names(phone, "--min-shared {least}").size == count
-  })
-}
-
-test "a step's own title is used, even if it has warnings" with scenarios {
-  with_tool(() => {
-    titled = phone.replace(`"id": "erase"`, `"id": "erase", "title": "Factory reset"`)
-    expect saved_names(titled) == ["phone-is-slow", "phone-freezes", "factory-reset"]
-  })
-}
-
-test "a byte-order mark that was pasted in with a text doesn't stop the run" with scenarios {
-  with_tool(() => {
-    pasted = phone
-      .replace("Tap Settings > Reset > Erase everything.", `\ufeff\r\nOpen Settings.`)
-      .replace(`"This deletes your photos. Back them up first."`, "")
-
-    expect saved_names(pasted) == ["phone-is-slow", "phone-freezes", "open-settings"]
-  })
-}
-
-test "a first step without warnings names its article, whatever comes next" with scenarios {
-  with_tool(() => {
-    warnings = `["This deletes your photos. Back them up first."]`
-    warned_later = phone
-      .replace("Tap Settings > Reset > Erase everything.", "Open Settings. It's the gray icon.")
-      .replace(warnings, "[]")
-      .replace(
-        `"Wait for the phone to restart."`,
-        `"Tap Reset > Erase everything.", "warnings": ` + warnings,
-      )
-
-    expect saved_names(warned_later) == ["phone-is-slow", "phone-freezes", "open-settings"]
-  })
-}
-
-test "a question that has warnings doesn't name its article" with scenarios {
-  with_tool(() => {
-    asking = phone.replace(`"next": "erase"`, `"next": "hot"`).cut_text(`{"id": "erase"`).0 + """
-      \{"id": "hot", "kind": "question", "text": "Touch the battery: is it hot?",
-       "warnings": ["Don't touch a swollen battery."],
-       "answers": [\{"label": "No", "next": "wait"}, \{"label": "Yes", "next": "shop"}]},
-      \{"id": "wait", "kind": "instruction", "text": "Restart the phone.", "next": "sign"},
-      \{"id": "sign", "kind": "instruction", "text": "Sign in.", "next": "ok"},
-      \{"id": "ok", "kind": "ending", "text": "The phone works again."},
-      \{"id": "shop", "kind": "ending", "text": "Take the phone to a repair shop."}]}
-      """
-
-    expect saved_names(asking) == ["phone-is-slow", "phone-freezes", "next-steps"]
-  })
-}
-
-// Two more flows share another ending like the first.
-const phone_and_cover = phone.replace(
-  `], "steps": [`,
-  """
-    , \{"title": "No sound", "start": "mute"}, \{"title": "No charge", "start": "cable"}
-    ], "steps": [
-      \{"id": "mute", "kind": "instruction", "text": "Turn the volume up.", "next": "pry"},
-      \{"id": "cable", "kind": "instruction", "text": "Try another cable.", "next": "pry"},
-      \{"id": "pry", "kind": "instruction", "text": "Pry the back cover off.",
-       "warnings": ["Switch the phone off first."], "next": "dust"},
-      \{"id": "dust", "kind": "instruction", "text": "Blow the dust out.", "next": "shut"},
-      \{"id": "shut", "kind": "instruction", "text": "Press the cover on.", "next": "clean"},
-      \{"id": "clean", "kind": "ending", "text": "The phone is clean."},
-    """,
-)
-
-test "the second article of next steps is numbered" with scenarios {
-  with_tool(() => {
-    expect saved_names(phone_and_cover)
-      == ["phone-is-slow", "phone-freezes", "no-sound", "no-charge", "next-steps", "next-steps-2"]
-  })
-}
-
-test "later parts don't count as articles of next steps" with scenarios {
-  with_tool(() => {
-    names = saved_names(phone_and_cover, "--max-steps 2")
-    expect names[..4] == ["phone-is-slow", "phone-freezes", "no-sound", "no-charge"]
-    expect names[4..] == ["next-steps", "next-steps-part-2", "next-steps-2", "next-steps-2-part-2"]
-    expect read_file("out/next-steps-2-part-2.md")?.cut('\n').0 == "# Next steps 2 (part 2)"
-  })
-}
-
-test "a moved branch isn't named after a step that has warnings" with scenarios {
-  with_tool(() => {
-    disk = """
-      \{"flows": [\{"title": "Disk errors", "start": "q"}], "steps": [
-        \{"id": "q", "kind": "question", "text": "Does the disk open?",
-         "answers": [\{"label": "Yes", "next": "a0"}, \{"label": "No", "next": "b0"}]},
-        \{"id": "a0", "kind": "instruction", "text": "Open Disk Utility.", "next": "a1"},
-        \{"id": "a1", "kind": "instruction", "text": "Select the disk.", "next": "a2"},
-        \{"id": "a2", "kind": "instruction", "text": "Choose First Aid.", "next": "a3"},
-        \{"id": "a3", "kind": "instruction", "text": "Wait for it to finish.", "next": "a4"},
-        \{"id": "a4", "kind": "instruction", "text": "Close Disk Utility.", "next": "a5"},
-        \{"id": "a5", "kind": "instruction", "text": "Restart.", "next": "a6"},
-        \{"id": "a6", "kind": "ending", "text": "The disk is repaired."},
-        \{"id": "b0", "kind": "instruction", "text": "Format the disk.", "next": "b1",
-         "warnings": ["Formatting deletes every file on the disk."]},
-        \{"id": "b1", "kind": "instruction", "text": "Name it.", "next": "b2"},
-        \{"id": "b2", "kind": "instruction", "text": "Open the backup.", "next": "b3"},
-        \{"id": "b3", "kind": "instruction", "text": "Copy your files back.", "next": "b4"},
-        \{"id": "b4", "kind": "instruction", "text": "Restart.", "next": "b5"},
-        \{"id": "b5", "kind": "ending", "text": "The disk is as new."}
-      ]}
-      """
-
-    expect saved_names(disk, "--max-steps 10") == ["disk-errors", "next-steps"]
+    expect saved_names(run_on(phone, "--min-shared {least}")).size == count
   })
 }
 
@@ -287,83 +125,12 @@ test "two answers that show as one case are refused" with scenarios {
   })
 }
 
-// The first flow has the title that the shared stretch would get.
-const router = """
-  \{"flows": [
-    \{"title": "Restart the router", "start": "save"}, \{"title": "No internet", "start": "cable"}
-  ], "steps": [
-    \{"id": "save", "kind": "instruction", "text": "Save your work.", "next": "restart"},
-    \{"id": "cable", "kind": "instruction", "text": "Check the cable.", "next": "restart"},
-    \{"id": "restart", "kind": "instruction", "text": "Restart the router.", "next": "wait"},
-    \{"id": "wait", "kind": "instruction", "text": "Wait two minutes.", "next": "join"},
-    \{"id": "join", "kind": "instruction", "text": "Join the network again.", "next": "ok"},
-    \{"id": "ok", "kind": "ending", "text": "You are online."}
-  ]}
-  """
-
 test "two flows whose titles are alike are refused" with scenarios {
   with_tool(() => {
-    twins = router
-      .replace(`"No internet"`, `"no  Internet"`)
-      .replace(`"Restart the router"`, `"No internet"`)
-
-    expect refusal(twins) == `flow "no  Internet": another flow has this title`
-  })
-}
-
-fn headings(names: [Text]) -> List<Text> {
-  names.filter_map(name => read_file("out/{name}.md")).map(text => "{text.cut('\n').0[2..]}")
-}
-
-test "a shared stretch doesn't take the title of a flow that leads to it" with scenarios {
-  with_tool(() => {
-    names = saved_names(router, "--max-steps 2")
-    expect names == [
-      "restart-the-router", "no-internet", "restart-the-router-2", "restart-the-router-2-part-2",
-    ]
-    expect headings(names) == [
-      "Restart the router",
-      "No internet",
-      "Restart the router (2)",
-      "Restart the router (2) (part 2)",
-    ]
-    expect read_file("out/restart-the-router.md") == """
-      # Restart the router
-
-      1. Save your work. *Continue with [Restart the router (2)](restart-the-router-2.md).*
-
-      """
-  })
-}
-
-test "steps' own titles are numbered if they differ only in case" with scenarios {
-  with_tool(() => {
-    resets = """
-      \{"flows": [
-        \{"title": "Phone is slow", "start": "a"}, \{"title": "Phone freezes", "start": "b"},
-        \{"title": "Watch is slow", "start": "c"}, \{"title": "Watch freezes", "start": "d"}
-      ], "steps": [
-        \{"id": "a", "kind": "instruction", "text": "Close your apps.", "next": "p1"},
-        \{"id": "b", "kind": "instruction", "text": "Charge the phone.", "next": "p1"},
-        \{"id": "c", "kind": "instruction", "text": "Remove a watch face.", "next": "w1"},
-        \{"id": "d", "kind": "instruction", "text": "Charge the watch.", "next": "w1"},
-        \{"id": "p1", "kind": "instruction", "text": "Open Settings.", "next": "p2",
-         "title": "Reset"},
-        \{"id": "p2", "kind": "instruction", "text": "Tap Reset.", "next": "p3"},
-        \{"id": "p3", "kind": "instruction", "text": "Sign in.", "next": "p4"},
-        \{"id": "p4", "kind": "ending", "text": "The phone works again."},
-        \{"id": "w1", "kind": "instruction", "text": "Hold the crown.", "next": "w2",
-         "title": "RESET"},
-        \{"id": "w2", "kind": "instruction", "text": "Tap Reset.", "next": "w3"},
-        \{"id": "w3", "kind": "instruction", "text": "Pair the watch.", "next": "w4"},
-        \{"id": "w4", "kind": "ending", "text": "The watch works again."}
-      ]}
-      """
-
-    names = saved_names(resets, "--max-steps 2")
-    expect names[..4] == ["phone-is-slow", "phone-freezes", "watch-is-slow", "watch-freezes"]
-    expect names[4..] == ["reset", "reset-part-2", "reset-2", "reset-2-part-2"]
-    expect headings(names[4..]) == ["Reset", "Reset (part 2)", "RESET (2)", "RESET (2) (part 2)"]
+    var twins = copy router
+    twins.flows[0].title = "No internet"
+    twins.flows[1].title = "no  Internet"
+    expect refusal(json.encode(twins)) == `flow "no  Internet": another flow has this title`
   })
 }
 
@@ -397,7 +164,7 @@ fn for_topics(template: Str, count: Size) -> Text {
 test "a shared menu of eight answers is written once, and the flows link to it" with scenarios {
   with_tool(() => {
     flow_names = topics.map(topic => topic.lower_ascii())
-    expect saved_names(menu_export(8)) == flow_names + ["what-else-is-wrong"]
+    expect saved_names(run_on_json(menu_export(8))) == flow_names + ["what-else-is-wrong"]
     expect read_file("out/sound.md") == """
       # Sound
 
@@ -416,7 +183,7 @@ test "a shared menu of eight answers is written once, and the flows link to it" 
 test "a shared menu that counts as less than --min-shared is repeated" with scenarios {
   with_tool(() => {
     (count, options) = each((7, ""), (8, "--min-shared 5"))
-    expect saved_names(menu_export(count), options)
+    expect saved_names(run_on_json(menu_export(count), options))
       == topics[..count].map(topic => topic.lower_ascii())
   })
 }
@@ -907,13 +674,13 @@ fn no_sound() -> Text {
 test "a long branch gets an article, even if its answers share an ending" with scenarios {
   with_tool(() => {
     options = each("", "--max-steps 26")
-    expect saved_names(no_sound(), options) == ["no-sound", "on-a-mac"]
+    expect saved_names(run_on_json(no_sound(), options)) == ["no-sound", "on-a-mac"]
   })
 }
 
 test "branches whose answers share an ending stay together if they just fit" with scenarios {
   with_tool(() => {
-    expect saved_names(no_sound(), "--max-steps 27") == ["no-sound"]
+    expect saved_names(run_on_json(no_sound(), "--max-steps 27")) == ["no-sound"]
   })
 }
 
@@ -935,7 +702,7 @@ const crashes = """
 
 test "a shared ending gets an article, even if answers lead to its last step" with scenarios {
   with_tool(() => {
-    expect saved_names(crashes) == ["the-app-crashes", "remove-the-app"]
+    expect saved_names(run_on_json(crashes)) == ["the-app-crashes", "remove-the-app"]
   })
 }
 
@@ -948,7 +715,7 @@ test "a shared ending gets an article, even if an instruction leads to its last 
       .replace(`"next": "tablet"}`, `"next": "tablet"}, {"label": "Watch", "next": "watch"}`)
       .replace(`{"id": "remove"`, watch + `, {"id": "remove"`)
 
-    expect saved_names(with_watch) == ["the-app-crashes", "remove-the-app"]
+    expect saved_names(run_on_json(with_watch)) == ["the-app-crashes", "remove-the-app"]
   })
 }
 

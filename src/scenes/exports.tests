@@ -57,3 +57,31 @@ pub const lamp = sample(
   [("Dark lamp", "bulb")],
   [instruction("bulb", "Change the bulb.", "done"), ending("done", "The lamp is fixed.")],
 )
+
+// Two flows share an ending, whose first step has a warning and no title.
+pub const phone = sample(
+  [("Phone is slow", "slow"), ("Phone freezes", "freeze")],
+  [
+    question("slow", "Did a restart help?", [("Yes", "ok"), ("No", "erase")]),
+    instruction("freeze", "Hold the power button for ten seconds.", "erase"),
+    instruction("erase", "Tap Settings > Reset > Erase everything.", "wait", warnings: [
+      "This deletes your photos. Back them up first.",
+    ]),
+    instruction("wait", "Wait for the phone to restart.", "sign"),
+    instruction("sign", "Sign in.", "ok"),
+    ending("ok", "The phone works again."),
+  ],
+)
+
+// The first flow has the title that the shared stretch would get.
+pub const router = sample(
+  [("Restart the router", "save"), ("No internet", "cable")],
+  [
+    instruction("save", "Save your work.", "restart"),
+    instruction("cable", "Check the cable.", "restart"),
+    instruction("restart", "Restart the router.", "wait"),
+    instruction("wait", "Wait two minutes.", "join"),
+    instruction("join", "Join the network again.", "ok"),
+    ending("ok", "You are online."),
+  ],
+)
