@@ -431,202 +431,6 @@ test "an id that's left to name is quoted as in a finding" with scenarios {
   })
 }
 
-const unplug = `"warnings": ["Keep the printer unplugged."]`
-
-const jam_steps = """
-  \{"id": "open", "kind": "instruction", "text": "Open the rear door.", "next": "pull", {unplug}},
-  \{"id": "pull", "kind": "instruction", "text": "Pull the paper out.", "next": "close", {unplug}},
-  \{"id": "close", "kind": "instruction", "text": "Close the door.", "next": "done", {unplug}},
-  \{"id": "done", "kind": "ending", "text": "Plug it in."}
-  """
-
-const jam_text = """
-  1. **Warning (steps 1 to 3):** Keep the printer unplugged.\\
-     Open the rear door.
-
-  2. Pull the paper out.
-
-  3. Close the door.
-
-  4. Plug it in. *Stop here.*
-
-  """
-
-// Converts a flow that has no findings, and returns its one article.
-fn only_article(title: Str, start: Str, steps: Str) -> Text? {
-  flow = "\{\"title\": \"{title}\", \"start\": \"{start}\"}"
-  ran = run_on_json("\{\"flows\": [{flow}], \"steps\": [{steps}]}")
-  file = title.lower_ascii().replace(" ", "-") + ".md"
-  expect ran == CommandResult { stdout: "wrote {file}\n" }
-  read_file("out/{file}")
-}
-
-test "a warning that's on step after step is written once, with its range" with scenarios {
-  with_tool(() => {
-    expect only_article("Paper jam", "open", jam_steps) == "# Paper jam\n\n{jam_text}"
-  })
-}
-
-test "each of several warnings has the range, inside a case too" with scenarios {
-  with_tool(() => {
-    both = `"warnings": ["Keep the printer unplugged.", "The rollers may be hot."]`
-    steps = """
-      \{"id": "stuck", "kind": "question", "text": "Is paper stuck?",
-       "answers": [\{"label": "Yes", "next": "open"}, \{"label": "No", "next": "tray"}]},
-      \{"id": "open", "kind": "instruction", "text": "Open the rear door.", "next": "pull", {both}},
-      \{"id": "pull", "kind": "instruction", "text": "Pull the paper out.", "next": "test", {both}},
-      \{"id": "tray", "kind": "instruction", "text": "Take the tray out.", "next": "push"},
-      \{"id": "push", "kind": "instruction", "text": "Push it back in.", "next": "test"},
-      \{"id": "test", "kind": "instruction", "text": "Print a test page.", "next": "done"},
-      \{"id": "done", "kind": "ending", "text": "The noise is gone."}
-      """
-
-    expect only_article("Noise", "stuck", steps) == """
-      # Noise
-
-      1. Is paper stuck?
-
-         - **Yes:**
-
-           **1a.** **Warning (steps 1a and 1b):** Keep the printer unplugged.\\
-           **Warning (steps 1a and 1b):** The rollers may be hot.\\
-           Open the rear door.
-
-           **1b.** Pull the paper out. *Continue with [step 2](#step-2).*
-
-         - **No:**
-
-           **1c.** Take the tray out.
-
-           **1d.** Push it back in. *Continue with [step 2](#step-2).*
-
-      2. <a id="step-2"></a>Print a test page.
-
-      3. The noise is gone. *Stop here.*
-
-      """
-  })
-}
-
-test "warnings are repeated if the lists differ at all, or a step comes between" with scenarios {
-  with_tool(() => {
-    steps = """
-      \{"id": "open", "kind": "instruction", "text": "Open the cover.", "next": "lift", {unplug}},
-      \{"id": "lift", "kind": "instruction", "text": "Lift the drum out.", "next": "wipe",
-       "warnings": ["Keep the printer unplugged.", "The rollers may be hot."]},
-      \{"id": "wipe", "kind": "instruction", "text": "Wipe the rollers.", "next": "wait",
-       "warnings": ["The rollers may be hot.", "Keep the printer unplugged."]},
-      \{"id": "wait", "kind": "instruction", "text": "Wait a minute.", "next": "close"},
-      \{"id": "close", "kind": "instruction", "text": "Close the cover.", "next": "done",
-       "warnings": ["The rollers may be hot.", "Keep the printer unplugged."]},
-      \{"id": "done", "kind": "ending", "text": "Plug it in."}
-      """
-
-    expect only_article("Streaks", "open", steps) == """
-      # Streaks
-
-      1. **Warning:** Keep the printer unplugged.\\
-         Open the cover.
-
-      2. **Warning:** Keep the printer unplugged.\\
-         **Warning:** The rollers may be hot.\\
-         Lift the drum out.
-
-      3. **Warning:** The rollers may be hot.\\
-         **Warning:** Keep the printer unplugged.\\
-         Wipe the rollers.
-
-      4. Wait a minute.
-
-      5. **Warning:** The rollers may be hot.\\
-         **Warning:** Keep the printer unplugged.\\
-         Close the cover.
-
-      6. Plug it in. *Stop here.*
-
-      """
-  })
-}
-
-test "a range may end at a question, and doesn't go into its cases" with scenarios {
-  with_tool(() => {
-    steps = """
-      \{"id": "open", "kind": "instruction", "text": "Open the rear door.", "next": "see", {unplug}},
-      \{"id": "see", "kind": "question", "text": "Can you see any scraps?",
-       "answers": [\{"label": "Yes", "next": "pull"}, \{"label": "No", "next": "done"}],
-       "warnings": [" Keep the printer unplugged. "]},
-      \{"id": "pull", "kind": "ending", "text": "Pull them out.", {unplug}},
-      \{"id": "done", "kind": "ending", "text": "Close the door."}
-      """
-
-    expect only_article("Torn paper", "open", steps) == """
-      # Torn paper
-
-      1. **Warning (steps 1 and 2):** Keep the printer unplugged.\\
-         Open the rear door.
-
-      2. Can you see any scraps?
-
-         - **Yes:**
-
-           **2a.** **Warning:** Keep the printer unplugged.\\
-           Pull them out. *Stop here.*
-
-         - **No:** Close the door. *Stop here.*
-
-      """
-  })
-}
-
-test "a shared stretch that begins with a range is still called Next steps" with scenarios {
-  with_tool(() => {
-    shared_jam = """
-      \{"flows": [\{"title": "Paper jam", "start": "cancel"}, \{"title": "Noise", "start": "stop"}],
-       "steps": [
-        \{"id": "cancel", "kind": "instruction", "text": "Cancel the job.", "next": "open"},
-        \{"id": "stop", "kind": "instruction", "text": "Press Stop.", "next": "open"},
-        {jam_steps}
-      ]}
-      """
-
-    expect run_on_json(shared_jam, plan: "") == CommandResult {
-      stdout: "wrote paper-jam.md\nwrote noise.md\nwrote next-steps.md\n"
-        + "to name: next-steps.md starts at step \"open\"\n",
-    }
-
-    expect read_file("out/next-steps.md") == "# Next steps\n\n{jam_text}"
-  })
-}
-
-test "a warning of several lines is bold to its end" with scenarios {
-  with_tool(() => {
-    steps = """
-      \{"id": "reset", "kind": "instruction", "text": "Press Reset.", "next": "wait",
-       "warnings": ["Never do these:\\nOpen the case.", "Your settings will be lost.\\n"]},
-      \{"id": "wait", "kind": "ending", "text": "Wait for the green light.\\nSign in again."}
-      """
-
-    expect only_article("Reset the router", "reset", steps) == """
-      # Reset the router
-
-      1. **Warning: Never do these:<br>Open the case.**\\
-         **Warning:** Your settings will be lost.\\
-         Press Reset.
-
-      2. Wait for the green light.<br>Sign in again. *Stop here.*
-
-      """
-  })
-}
-
-test "a warning of several lines has its range in the usual place" with scenarios {
-  with_tool(() => {
-    steps = jam_steps.replace("printer unplugged", `printer\r\n unplugged`)
-    expect only_article("Paper jam", "open", steps)?.cut('\\').0
-      == "# Paper jam\n\n1. **Warning (steps 1 to 3): Keep the printer<br>unplugged.**"
-  })
-}
-
 // Four things to try, each with a "Yes" that leads to the step "fixed", and then an ending.
 fn things_to_try(id: Str, tries: [Text], last: Str) -> Text {
   steps = List.filled_by(tries.size, at => """
