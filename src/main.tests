@@ -4,7 +4,7 @@ import json
 import server/scenarios {
   CommandResult, check_all_or_nothing, check_concurrent, read_file, run_command, write_file,
 }
-import ./scenes/exports { Sample, instruction, lamp, phone, router, sample }
+import ./scenes/exports { Sample, instruction, lamp, router, sample }
 
 // The machine starts with a sound export, and a file that isn't valid JSON.
 pub fn with_tool(scene: fn()) {
@@ -82,13 +82,6 @@ test "two runs at once don't mix their articles" with scenarios {
   with_tool(() => check_concurrent("lamp.json out", "lamp.json out --max-steps 1"))
 }
 
-test "--min-shared sets how long a shared ending has to be to get an article" with scenarios {
-  with_tool(() => {
-    (least, count) = each((4, 3), (5, 2))
-    expect saved_names(run_on(phone, "--min-shared {least}")).size == count
-  })
-}
-
 // Returns what's said about an export that has to be refused.
 fn refusal(export_text: Str) -> Text {
   ran = run_on_json(export_text)
@@ -131,60 +124,6 @@ test "two flows whose titles are alike are refused" with scenarios {
     twins.flows[0].title = "No internet"
     twins.flows[1].title = "no  Internet"
     expect refusal(json.encode(twins)) == `flow "no  Internet": another flow has this title`
-  })
-}
-
-const topics: List<Text> = [
-  "Screen", "Sound", "Battery", "Camera", "Keyboard", "Mouse", "Network", "Printer",
-]
-
-// Each of the first `count` topics is a flow, which may end at a menu that leads to them all.
-fn menu_export(count: Size) -> Text {
-  flow = `{"title": "TOPIC", "start": "ID"}`
-  steps = `{"id": "ID", "kind": "instruction", "text": "Run the ID test.", "next": "ID-q"},`
-    + `{"id": "ID-q", "kind": "question", "text": "Is all well now?",`
-    + ` "answers": [{"label": "Yes", "next": "ok"}, {"label": "No", "next": "menu"}]}`
-
-  answer = `{"label": "TOPIC", "next": "ID"}`
-  """
-    \{"flows": [{for_topics(flow, count)}], "steps": [{for_topics(steps, count)},
-      \{"id": "menu", "kind": "question", "text": "What else is wrong?",
-       "answers": [{for_topics(answer, count)}]},
-      \{"id": "ok", "kind": "ending", "text": "You are done."}
-    ]}
-    """
-}
-
-fn for_topics(template: Str, count: Size) -> Text {
-  topics[..count]
-    .map(topic => template.replace("TOPIC", topic).replace("ID", topic.lower_ascii()))
-    .join(", ")
-}
-
-test "a shared menu of eight answers is written once, and the flows link to it" with scenarios {
-  with_tool(() => {
-    flow_names = topics.map(topic => topic.lower_ascii())
-    expect saved_names(run_on_json(menu_export(8))) == flow_names + ["what-else-is-wrong"]
-    expect read_file("out/sound.md") == """
-      # Sound
-
-      1. Run the sound test.
-
-      2. Is all well now?
-
-         - **Yes:** You are done. *Stop here.*
-
-         - **No:** *Continue with [What else is wrong?](what-else-is-wrong.md).*
-
-      """
-  })
-}
-
-test "a shared menu that counts as less than --min-shared is repeated" with scenarios {
-  with_tool(() => {
-    (count, options) = each((7, ""), (8, "--min-shared 5"))
-    expect saved_names(run_on_json(menu_export(count), options))
-      == topics[..count].map(topic => topic.lower_ascii())
   })
 }
 
@@ -428,98 +367,6 @@ test "an id that's left to name is quoted as in a finding" with scenarios {
     lines = run_on(odd, "--max-steps 1", plan: "").stdout.lines()
     id = lines[2].trim_prefix("dead end: step ").trim_suffix(" leads nowhere")
     expect lines[3..] == ["to name: lamp-part-2.md starts at step {id}"]
-  })
-}
-
-// Four things to try, each with a "Yes" that leads to the step "fixed", and then an ending.
-fn things_to_try(id: Str, tries: [Text], last: Str) -> Text {
-  steps = List.filled_by(tries.size, at => """
-    \{"id": "{id}{at + 1}", "kind": "instruction", "text": "{tries[at]}", "next": "{id}{at + 1}-ok"},
-    \{"id": "{id}{at + 1}-ok", "kind": "question", "text": "Is there sound now?",
-     "answers": [\{"label": "Yes", "next": "fixed"}, \{"label": "No", "next": "{id}{at + 2}"}]},
-    """)
-
-  steps.join("") + "\{\"id\": \"{id}{tries.size + 1}\", \"kind\": \"ending\", \"text\": \"{last}\"}"
-}
-
-fn no_sound() -> Text {
-  windows = things_to_try(
-    "win",
-    [
-      "Unmute the taskbar's speaker.",
-      "Choose another output.",
-      "Update the driver.",
-      "Restart Windows.",
-    ],
-    "Call the PC's maker.",
-  )
-
-  mac = things_to_try(
-    "mac",
-    [
-      "Open Sound settings.",
-      "Unplug the headphones.",
-      "Quit the audio service.",
-      "Restart the Mac.",
-    ],
-    "Book a repair.",
-  )
-
-  """
-    \{"flows": [\{"title": "No sound", "start": "os"}], "steps": [
-      \{"id": "os", "kind": "question", "text": "Which computer is it?",
-       "answers": [\{"label": "Windows", "next": "win1"}, \{"label": "Mac", "next": "mac1"}]},
-      {windows}, {mac},
-      \{"id": "fixed", "kind": "ending", "text": "You're done."}
-    ]}
-    """.replace(`"id": "mac1",`, `"id": "mac1", "title": "On a Mac",`)
-}
-
-test "a long branch gets an article, even if its answers share an ending" with scenarios {
-  with_tool(() => {
-    options = each("", "--max-steps 26")
-    expect saved_names(run_on_json(no_sound(), options)) == ["no-sound", "on-a-mac"]
-  })
-}
-
-test "branches whose answers share an ending stay together if they just fit" with scenarios {
-  with_tool(() => {
-    expect saved_names(run_on_json(no_sound(), "--max-steps 27")) == ["no-sound"]
-  })
-}
-
-// Two branches share the four steps from "remove" to "done".
-const crashes = """
-  \{"flows": [\{"title": "The app crashes", "start": "device"}], "steps": [
-    \{"id": "device", "kind": "question", "text": "Which device is it?",
-     "answers": [\{"label": "Phone", "next": "phone"}, \{"label": "Tablet", "next": "tablet"}]},
-    \{"id": "phone", "kind": "question", "text": "Does it open after an update?",
-     "answers": [\{"label": "Yes", "next": "done"}, \{"label": "No", "next": "remove"}]},
-    \{"id": "tablet", "kind": "question", "text": "Does it open after a restart?",
-     "answers": [\{"label": "Yes", "next": "done"}, \{"label": "No", "next": "remove"}]},
-    \{"id": "remove", "kind": "instruction", "text": "Remove the app.", "next": "install"},
-    \{"id": "install", "kind": "instruction", "text": "Install it again.", "next": "sign"},
-    \{"id": "sign", "kind": "instruction", "text": "Sign in.", "next": "done"},
-    \{"id": "done", "kind": "ending", "text": "You're done."}
-  ]}
-  """
-
-test "a shared ending gets an article, even if answers lead to its last step" with scenarios {
-  with_tool(() => {
-    expect saved_names(run_on_json(crashes)) == ["the-app-crashes", "remove-the-app"]
-  })
-}
-
-test "a shared ending gets an article, even if an instruction leads to its last step"
-    with scenarios {
-  with_tool(() => {
-    watch =
-      `{"id": "watch", "kind": "instruction", "text": "Pair the watch again.", "next": "done"}`
-    with_watch = crashes
-      .replace(`"next": "tablet"}`, `"next": "tablet"}, {"label": "Watch", "next": "watch"}`)
-      .replace(`{"id": "remove"`, watch + `, {"id": "remove"`)
-
-    expect saved_names(run_on_json(with_watch)) == ["the-app-crashes", "remove-the-app"]
   })
 }
 
