@@ -85,3 +85,18 @@ pub const router = sample(
     ending("ok", "You are online."),
   ],
 )
+
+// Four steps, which are enough for an article. The first has the id `id`.
+pub fn ending_from(
+  id: Str,
+  text: Str,
+  warnings: List<Text>? = none,
+  title: Str? = none,
+) -> List<SampleStep> {
+  [
+    instruction(id, text, "{id}2", warnings, title),
+    instruction("{id}2", "Wait a minute.", "{id}3"),
+    instruction("{id}3", "Try again.", "{id}4"),
+    ending("{id}4", "That should fix it."),
+  ]
+}
