@@ -1,15 +1,16 @@
 // Turns an export into finished articles.
-import ./article { Article, Count, Limits, Page }
 import ./chart { Chart }
-import ./division
+import ./check/verify
 import ./export { Export }
-import ./markdown
 import ./naming
-import ./outline
-import ./parts
+import ./output { Count, Limits, Page }
 import ./plan { Plan }
-import ./repeats { Separated }
-import ./verify
+import ./write/article { Article }
+import ./write/division
+import ./write/markdown
+import ./write/outline
+import ./write/parts
+import ./write/repeats { Separated }
 
 // The flows' own articles come first, in order, and then the planned ones.
 pub fn convert(

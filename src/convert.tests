@@ -2,8 +2,8 @@ import json
 import random
 import unicode
 import ./chart { Screen }
+import ./check/paragraphs { Document }
 import ./export
-import ./paragraphs { Document }
 import ./plan { Planned }
 import ./routes
 import ./samples { DrawnStep, from_drawn, sketch }

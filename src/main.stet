@@ -6,12 +6,12 @@ import file_trees
 import io
 import printf
 import system
-import ./article { Count, Limits, Page }
+import ./check/verify
 import ./convert
 import ./export { Export }
 import ./findings { Finding }
+import ./output { Count, Limits, Page }
 import ./plan { Plan }
-import ./verify
 
 // What's saved is faithful to the export and any plan that the command line names, under the limits
 // that it gives, and goes in the folder that it names.

@@ -1,6 +1,6 @@
-import ./article { Limits }
+import ../output { Limits }
+import ../samples { sketch }
 import ./outline
-import ./samples { sketch }
 
 // The steps of each part, with a space between parts.
 fn cut(steps: Str, max_steps: Int) -> Text {

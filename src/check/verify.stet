@@ -1,10 +1,10 @@
 // Decides whether finished articles may be saved. The code that lays them out has no say in it.
-import ./article { Limits, Page }
-import ./chart { Chart, Step, walk }
-import ./export { Export }
+import ../chart { Chart, Step, walk }
+import ../export { Export }
+import ../output { Limits, Page }
+import ../plan { Plan }
 import ./links
 import ./paragraphs { Document }
-import ./plan { Plan }
 import ./ranges
 import ./reader { Reading }
 import ./titles

@@ -1,6 +1,6 @@
 // Works out the flowchart that a person follows when they read the articles, from their text alone.
-import ./article { Page }
-import ./chart { Chart, Screen, Step }
+import ../chart { Chart, Screen, Step }
+import ../output { Page }
 import ./paragraphs { Document, Link, Paragraph }
 
 // The chart has a start for each page, and `documents` has an item for each.

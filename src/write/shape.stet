@@ -4,7 +4,7 @@
 // nearest one that dominates it, so the parent of a step where branches meet is the question where
 // they parted. Flows' starts have no parent, and nor do the steps where different flows meet.
 import graph { Dominators, Graph }
-import ./chart { Chart }
+import ../chart { Chart }
 
 pub type Shape {
   // The steps that can be reached. Each comes before those that it leads to, apart from loops.

@@ -1,4 +1,4 @@
-import ./samples { sketch }
+import ../samples { sketch }
 
 // The steps in order, each with a > for every case that it's inside.
 fn layout(steps: Str, max_steps: Int = 20, max_depth: Int = 2) -> Text {

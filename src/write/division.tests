@@ -1,5 +1,5 @@
+import ../samples { DrawnStep, from_drawn, sketch }
 import ./repeats { Separated }
-import ./samples { DrawnStep, from_drawn, sketch }
 
 fn heads(steps: Str, starts: Str = "a", max_steps: Int = 20) -> Text {
   flows = sketch(steps, starts)

@@ -1,7 +1,7 @@
 // Chooses the steps that articles start at, which are called heads.
 import graph { Dominators, Graph }
-import ./article { Count, Limits }
-import ./chart { Chart, Screen, Step }
+import ../chart { Chart, Screen, Step }
+import ../output { Count, Limits }
 import ./outline { max_case_steps }
 import ./shape { Shape }
 

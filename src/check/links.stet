@@ -1,5 +1,5 @@
 // Checks that each link says where it leads, since someone with a printout goes by its caption.
-import ./article { Page }
+import ../output { Page }
 import ./paragraphs { Document, Link }
 
 pub data BadLink { file: Text, reason: Text }

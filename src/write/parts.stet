@@ -1,6 +1,7 @@
 // Cuts an outline that's too long for one article into parts.
-import ./article { Count, Entry }
-import ./chart { Chart }
+import ../chart { Chart }
+import ../output { Count }
+import ./article { Entry }
 
 // A numbered step with all that's indented under it, which is never cut. `crossings` counts the
 // references that a cut before it would turn into links to the middle of another part.

@@ -1,6 +1,6 @@
 // Repeats short endings where they're needed, so that nobody follows a link just to read a line or
 // two.
-import ./chart { Chart, Step }
+import ../chart { Chart, Step }
 
 // A chart in which no two articles share a step, so that each is only entered at its head.
 // `origins` has the step of the first chart that each step is a copy of.

@@ -1,4 +1,4 @@
-import ./samples { sketch }
+import ../samples { sketch }
 
 // The id of every step in the result, in alphabetical order.
 fn copied(steps: Str, starts: Str = "a") -> Text {

@@ -1,6 +1,7 @@
 // Puts steps in reading order, and decides which branches are indented under their cases.
-import ./article { Entry, Limits }
-import ./chart { Chart }
+import ../chart { Chart }
+import ../output { Limits }
+import ./article { Entry }
 import ./shape { Shape }
 
 // With more steps than this in a case, the reader loses sight of the question.

@@ -1,4 +1,4 @@
-import ./samples { sketch }
+import ../samples { sketch }
 
 const one = """
   # One

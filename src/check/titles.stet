@@ -1,11 +1,11 @@
 // Checks articles' titles and file names. A reader picks an article by them, and sees them ahead of
 // any warning.
-import ./article { Page }
-import ./export { Export }
-import ./likeness { title_key }
-import ./naming
+import ../export { Export }
+import ../likeness { title_key }
+import ../naming
+import ../output { Page }
+import ../plan { Plan }
 import ./paragraphs { Document }
-import ./plan { Plan }
 import ./reader { Reading }
 
 pub data BadTitle { reason: Text }

@@ -1,4 +1,4 @@
-import ./samples { sketch }
+import ../samples { sketch }
 
 test "branches meet under the question where they parted" {
   shape = Shape(sketch("a?b,c b>d c>d d e>d").chart)

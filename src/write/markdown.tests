@@ -1,4 +1,4 @@
-import ./samples { sketch }
+import ../samples { sketch }
 
 fn step(at: Size, depth: Size = 0) -> Entry { Entry { depth, step: at } }
 fn case(question: Size, way: Size) -> Entry { Entry { depth: 1, step: question, way } }

@@ -1,8 +1,9 @@
-// Writes planned articles in CommonMark. A step's text is never bold or in italics, so that it
-// can't be mistaken for a label, a warning or a direction.
-import ./article { Article, Entry, Page }
-import ./chart { Chart }
-import ./naming { GivenNames }
+// Writes articles in CommonMark. A step's text is never bold or in italics, so that it can't be
+// mistaken for a label, a warning or a direction.
+import ../chart { Chart }
+import ../naming { GivenNames }
+import ../output { Page }
+import ./article { Article, Entry }
 
 // Where a step is. The label is "3" or "3a", or empty if the step is on the line of its case.
 data Place { article: Size, entry: Size, label: Text }

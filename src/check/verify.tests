@@ -1,5 +1,5 @@
-import ./plan { Planned }
-import ./samples { sketch }
+import ../plan { Planned }
+import ../samples { sketch }
 
 const page = """
   # Flow a
@@ -171,6 +171,7 @@ fn plan_verdict(first: Str, second: Str) -> Text {
   flows.chart.steps[1].screen.text = "C"  // Only the way there tells b from c.
   plan = Plan { articles: [Planned { start: 2, title: "Mine" }] }
   verify(flows, Limits { max_steps: 9, max_depth: 2 }, pages, plan) catch e { return e.reason }
+
   "passed"
 }
 

@@ -1,5 +1,5 @@
 import unicode
-import ./markdown
+import ../write/markdown
 
 test "every part of a paragraph is read" {
   page = "# A \\# B\n\n1. <a id=\"step-1\"></a>**Warning:** Hot.\\\n   Lit?\n\n   - **No:**\n\n"
