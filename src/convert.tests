@@ -3,7 +3,7 @@ import random
 import unicode
 import ./chart { Screen }
 import ./check/paragraphs { Document }
-import ./export
+import ./export as exports
 import ./plan { Planned }
 import ./routes
 import ./samples { DrawnStep, from_drawn, sketch }
@@ -21,9 +21,9 @@ test "a long flow goes on in a second part" {
 }
 
 test "a shared ending is written once, under its own title" {
-  var flows = sketch("a>x b>x x>y y>z z", starts: "a b")
-  flows.sources[2].title = "Get help"
-  expect convert(flows, Limits { max_steps: 20, max_depth: 2 }, min_shared: 3)
+  var export = sketch("a>x b>x x>y y>z z", starts: "a b")
+  export.sources[2].title = "Get help"
+  expect convert(export, Limits { max_steps: 20, max_depth: 2 }, min_shared: 3)
       .map(page => page.text)
     == [
       "# Flow a\n\n1. A *Continue with [Get help](get-help.md).*\n",
@@ -33,9 +33,9 @@ test "a shared ending is written once, under its own title" {
 }
 
 test "a short shared ending is repeated, with its warning" {
-  var flows = sketch("a>z b>z z", starts: "a b")
-  flows.chart.steps[2].screen.warnings = ["Hot."]
-  pages = convert(flows, Limits { max_steps: 20, max_depth: 2 }, min_shared: 3)
+  var export = sketch("a>z b>z z", starts: "a b")
+  export.chart.steps[2].screen.warnings = ["Hot."]
+  pages = convert(export, Limits { max_steps: 20, max_depth: 2 }, min_shared: 3)
   expect pages.map(page => page.text) == [
     "# Flow a\n\n1. A\n\n2. **Warning:** Hot.\\\n   Z *Stop here.*\n",
     "# Flow b\n\n1. B\n\n2. **Warning:** Hot.\\\n   Z *Stop here.*\n",
@@ -43,16 +43,16 @@ test "a short shared ending is repeated, with its warning" {
 }
 
 test "a short shared ending is repeated, even if two answers lead to the rest of it" {
-  flows = sketch("a>x b>x x?y,y y>z z", starts: "a b")
-  pages = convert(flows, Limits { max_steps: 20, max_depth: 2 }, min_shared: 4)
+  export = sketch("a>x b>x x?y,y y>z z", starts: "a b")
+  pages = convert(export, Limits { max_steps: 20, max_depth: 2 }, min_shared: 4)
   expect pages.map(page => page.file) == ["flow-a.md", "flow-b.md"]
 }
 
 test "a flow that's called Next steps keeps its title and its file, and isn't counted" {
-  var flows = sketch("a>x b>x x>y y>z z", starts: "a b")
-  flows.flow_titles[0] = "Next steps"
-  for edit step in flows.chart.steps[..3] { step.screen.warnings = ["Hot."] }
-  pages = convert(flows, Limits { max_steps: 20, max_depth: 2 }, min_shared: 3)
+  var export = sketch("a>x b>x x>y y>z z", starts: "a b")
+  export.flow_titles[0] = "Next steps"
+  for edit step in export.chart.steps[..3] { step.screen.warnings = ["Hot."] }
+  pages = convert(export, Limits { max_steps: 20, max_depth: 2 }, min_shared: 3)
   expect pages.map(page => "{page.file}: {page.text.cut('\n').0}")
     == ["next-steps.md: # Next steps", "flow-b.md: # Flow b", "next-steps-2.md: # Next steps (2)"]
 }
@@ -65,9 +65,9 @@ test "flows that start at the same step each have an article" {
 }
 
 test "a link can lead to a file whose name isn't ASCII" {
-  var flows = sketch("a", starts: "a a")
-  flows.flow_titles[0] = "Écran (noir)"
-  expect convert(flows, Limits { max_steps: 1, max_depth: 1 }, min_shared: 1)[1].text
+  var export = sketch("a", starts: "a a")
+  export.flow_titles[0] = "Écran (noir)"
+  expect convert(export, Limits { max_steps: 1, max_depth: 1 }, min_shared: 1)[1].text
     == "# Flow a again\n\n*Continue with [Écran (noir)](écran-noir.md).*\n"
 }
 
@@ -91,9 +91,9 @@ test "the largest limits work, even with more paths than can be counted" {
 
 // Gives every step the same warning, and returns what each article's warnings are written for.
 fn warning_heads(steps: Str, max_steps: Int = 20) -> List<Text> {
-  var flows = sketch(steps)
-  for edit step in flows.chart.steps { step.screen.warnings = ["Hot."] }
-  convert(flows, Limits { max_steps, max_depth: 2 }, min_shared: 9).map(page => {
+  var export = sketch(steps)
+  for edit step in export.chart.steps { step.screen.warnings = ["Hot."] }
+  convert(export, Limits { max_steps, max_depth: 2 }, min_shared: 9).map(page => {
     page.text.split_text("**").filter(piece => piece.starts_with("Warning")).join(" ")
   })
 }
@@ -141,24 +141,24 @@ test "no title or text makes the check refuse good articles" (
   seed: u64,
   max_steps: SmallCount,
 ) {
-  var flows = from_drawn(drawn), rng = random.new(seed)
+  var export = from_drawn(drawn), rng = random.new(seed)
 
   // An export is refused if two flows' titles are alike.
   var unused = copy odd_titles
-  for edit title in flows.flow_titles {
+  for edit title in export.flow_titles {
     if not unused.is_empty() { title = unused.swap_remove(rng.below(unused.size)) }
   }
 
-  for at in 0..flows.sources.size {
-    flows.chart.steps[at].screen.text = odd_titles[rng.below(odd_titles.size)]
-    flows.sources[at].title = odd_titles.get(rng.below(2 * odd_titles.size))
+  for at in 0..export.sources.size {
+    export.chart.steps[at].screen.text = odd_titles[rng.below(odd_titles.size)]
+    export.sources[at].title = odd_titles.get(rng.below(2 * odd_titles.size))
   }
 
-  expect convert(flows, Limits { max_steps, max_depth: 2 }, min_shared: 1) succeeds
+  expect convert(export, Limits { max_steps, max_depth: 2 }, min_shared: 1) succeeds
 }
 
-fn titles_of(flows: Export, max_steps: Count) -> List<Text> {
-  convert(flows, Limits { max_steps, max_depth: 2 }, min_shared: 1)
+fn titles_of(export: Export, max_steps: Count) -> List<Text> {
+  convert(export, Limits { max_steps, max_depth: 2 }, min_shared: 1)
     .map(page => paragraphs.parse(page.text).title)
 }
 
@@ -181,29 +181,29 @@ test "titles are numbered in the order written, and parts build on the final tit
   max_steps: SmallCount,
 ) {
   names: List<Text> = ["Fix", "Fix (3)", "Fix (part 2)", "Fix (2) (part 2)", "Fix (2)"]
-  var flows = from_drawn(drawn), rng = random.new(seed)
+  var export = from_drawn(drawn), rng = random.new(seed)
 
   // Titles don't change the layout, so a run with ids for titles shows what each article is.
-  flows.flow_titles = List.filled_by(flows.flow_titles.size, at => "flow {at}")
-  for edit source in flows.sources { source.title = source.id }
-  ids = titles_of(flows, max_steps)
+  export.flow_titles = List.filled_by(export.flow_titles.size, at => "flow {at}")
+  for edit source in export.sources { source.title = source.id }
+  ids = titles_of(export, max_steps)
 
   var unused = copy names
-  for edit title in flows.flow_titles {
+  for edit title in export.flow_titles {
     if not unused.is_empty() { title = unused.swap_remove(rng.below(unused.size)) }
   }
 
-  for edit source in flows.sources {
+  for edit source in export.sources {
     name = names[rng.below(names.size)]
     source.title = if rng.below(2) == 0 { name } else { name.upper_ascii().replace(" ", "\n") }
   }
 
-  var expected = copy flows.flow_titles, are_made_up = flows.flow_titles.map(_ => false)
-  for id in ids[flows.flow_titles.size..] {
+  var expected = copy export.flow_titles, are_made_up = export.flow_titles.map(_ => false)
+  for id in ids[export.flow_titles.size..] {
     name = if id.cut_text(" (part ") is (whole, some(rest)) {
       "{expected[ids.find(whole) else panic("a first part comes first")]} (part {rest}"
     } else {
-      flows.sources.first_where(source => source.id == id)?.title
+      export.sources.first_where(source => source.id == id)?.title
         else panic("each step has a title")
     }
 
@@ -212,8 +212,8 @@ test "titles are numbered in the order written, and parts build on the final tit
     expected.push(title)
   }
 
-  expect titles_of(flows, max_steps) == expected
-  pages = convert(flows, Limits { max_steps, max_depth: 2 }, min_shared: 1)
+  expect titles_of(export, max_steps) == expected
+  pages = convert(export, Limits { max_steps, max_depth: 2 }, min_shared: 1)
   expect pages.map(page => page.to_name is not none) == are_made_up
 }
 
@@ -244,13 +244,13 @@ fn expect_converts_unless_blank(text: Str) {
     + `{"id": "z", "kind": "ending", "text": TEXT}]}`
 
   is_blank = text.chars.all(c => c.is_space() or unicode.is_default_ignorable(c))
-  flows = export.parse(source.replace("TEXT", json.quote(text))) catch e {
+  export = exports.parse(source.replace("TEXT", json.quote(text))) catch e {
     expect e.message.ends_with("is blank") and is_blank
     return
   }
 
   expect not is_blank
-  for title in titles_of(flows, max_steps: 20) {
+  for title in titles_of(export, max_steps: 20) {
     expect title.chars.any(c => not c.is_space() and not unicode.is_default_ignorable(c))
   }
 }
@@ -286,8 +286,8 @@ test "a step that has warnings lends its words to nothing else" (
   max_depth: SmallCount,
   min_shared: SmallCount,
 ) {
-  flows = from_drawn(drawn)
-  var reworded = copy flows
+  export = from_drawn(drawn)
+  var reworded = copy export
   for edit step in reworded.chart.steps {
     if step.screen.warnings.is_empty() { continue }
     step.screen = Screen {
@@ -299,7 +299,7 @@ test "a step that has warnings lends its words to nothing else" (
 
   limits = Limits { max_steps: each(1, 3, 8, 1000), max_depth }
   expect convert(reworded, limits, min_shared).map(without_steps)
-    == convert(flows, limits, min_shared).map(without_steps)
+    == convert(export, limits, min_shared).map(without_steps)
 }
 
 // Most steps get the first list, so that there are long ranges. The others are nearly the same.
@@ -360,9 +360,9 @@ test "every chart of three steps with one warning has it written once wherever i
   for a in shapes {
     for b in shapes {
       for c in shapes {
-        var flows = sketch("a{a} b{b} c{c}")
-        for edit step in flows.chart.steps { step.screen.warnings = ["Hot."] }
-        expect_warned_once(convert(flows, limits, min_shared: 2))
+        var export = sketch("a{a} b{b} c{c}")
+        for edit step in export.chart.steps { step.screen.warnings = ["Hot."] }
+        expect_warned_once(convert(export, limits, min_shared: 2))
       }
     }
   }
@@ -385,9 +385,9 @@ test "a plan lays the articles out as more flows would" (
   picks: List<u8>,
   min_shared: SmallCount,
 ) {
-  flows = from_drawn(drawn)
-  reached = routes.reachable_steps(flows.chart).keys()
-  var plan = Plan {}, more_flows = copy flows
+  export = from_drawn(drawn)
+  reached = routes.reachable_steps(export.chart).keys()
+  var plan = Plan {}, more_flows = copy export
   for pick in picks.first_items(6) {
     start = reached[Int(pick) % reached.size]
     if more_flows.chart.starts.has(start) { continue }
@@ -398,28 +398,28 @@ test "a plan lays the articles out as more flows would" (
   }
 
   limits = Limits { max_steps: each(1, 3, 20), max_depth: 2 }
-  expect convert(flows, limits, min_shared, plan) == convert(more_flows, limits, min_shared)
+  expect convert(export, limits, min_shared, plan) == convert(more_flows, limits, min_shared)
 }
 
 // Gives each answer that leads to this ending a copy of it.
-fn with_copies(take flows: Export, ending: Size) -> Export {
-  for at in 0..flows.chart.steps.size {
-    for way in 0..flows.chart.steps[at].screen.answers.size {
-      if flows.chart.steps[at].next[way] != ending { continue }
-      flows.chart.steps[at].next[way] = flows.chart.steps.size
-      flows.chart.steps.push(flows.chart.steps[ending])
-      flows.sources.push(flows.sources[ending])
+fn with_copies(take export: Export, ending: Size) -> Export {
+  for at in 0..export.chart.steps.size {
+    for way in 0..export.chart.steps[at].screen.answers.size {
+      if export.chart.steps[at].next[way] != ending { continue }
+      export.chart.steps[at].next[way] = export.chart.steps.size
+      export.chart.steps.push(export.chart.steps[ending])
+      export.sources.push(export.sources[ending])
     }
   }
 
-  flows
+  export
 }
 
-fn expect_same_with_copies(flows: Export, ending: Size, limits: Limits, min_shared: Count) {
-  copied = with_copies(flows, ending)
-  if division.choose_heads(flows.chart, limits, min_shared).has(ending) { return }
+fn expect_same_with_copies(export: Export, ending: Size, limits: Limits, min_shared: Count) {
+  copied = with_copies(export, ending)
+  if division.choose_heads(export.chart, limits, min_shared).has(ending) { return }
   if division.choose_heads(copied.chart, limits, min_shared).has(ending) { return }
-  expect convert(flows, limits, min_shared).map(page => (page.file, page.text))
+  expect convert(export, limits, min_shared).map(page => (page.file, page.text))
     == convert(copied, limits, min_shared).map(page => (page.file, page.text))
 }
 
@@ -429,14 +429,14 @@ test "the articles are the same whether answers share an ending or each has a co
   min_shared: SmallCount,
 ) {
   set_time_limit(120s)
-  var flows = from_drawn(drawn.first_items(40)), rng = random.new(seed)
-  ending = flows.chart.steps.size - 1
-  for edit step in flows.chart.steps {
+  var export = from_drawn(drawn.first_items(40)), rng = random.new(seed)
+  ending = export.chart.steps.size - 1
+  for edit step in export.chart.steps {
     if step.is_question() and rng.below(2) == 0 { step.next[0] = ending }
   }
 
   for max_steps in [2, 4, 8, 16] {
-    expect_same_with_copies(flows, ending, Limits { max_steps, max_depth: 2 }, min_shared)
+    expect_same_with_copies(export, ending, Limits { max_steps, max_depth: 2 }, min_shared)
   }
 }
 

@@ -95,7 +95,10 @@ pub fn parse(source: [u8]) -> Export {
   claim if succeeds { is_read_from(result, source) and result.chart.is_whole() }
 
   // Unknown fields are refused, since skipping a misspelled "warnings" would lose a warning.
-  export = json.decode_strict<ExportJson>(source) catch e { fail Invalid { message: describe(e) } }
+  export = json.decode_strict<ExportJson>(source) catch e {
+    fail Invalid { message: describe_error(e) }
+  }
+
   if export.flows.is_empty() { fail Invalid { message: "there are no flows" } }
 
   positions = positions_of(export.steps)
@@ -134,7 +137,7 @@ pub fn parse(source: [u8]) -> Export {
 }
 
 // An error's own text is made for a log, so it leaves out an unknown field's name.
-pub fn describe(error: json.Error) -> Text {
+pub fn describe_error(error: json.Error) -> Text {
   if error.path.is_empty() { "{error.reason}" } else { "\"{error.path}\": {error.reason}" }
 }
 

@@ -1,8 +1,8 @@
 import ./samples { DrawnStep, from_drawn, sketch }
 
 fn report(steps: Str, starts: Str = "a") -> List<Text> {
-  flows = sketch(steps, starts)
-  find(flows.chart).map(finding => finding.describe(flows))
+  export = sketch(steps, starts)
+  find(export.chart).map(finding => finding.describe(export))
 }
 
 test "a loop with a way out is fine" { expect report("a>b b?a,c c").is_empty() }

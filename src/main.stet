@@ -8,10 +8,10 @@ import printf
 import system
 import ./check/verify
 import ./convert
-import ./export { Export }
+import ./export as exports { Export }
 import ./findings { Finding }
 import ./output { Count, Limits, Page }
-import ./plan { Plan }
+import ./plan as plans { Plan }
 
 // What's saved is faithful to the export and any plan that the command line names, under the limits
 // that it gives, and goes in the folder that it names.
@@ -19,17 +19,17 @@ claim before save(folder, pages) {
   any cli.read<Options>(_, _, _, _, _) returned options {
     folder == options.folder.path() and any io.read(path, _) returned source {
       path == options.export_file.path()
-        and export.parse(source) returns flows
-        and export.is_read_from(flows, source)
-        and any read_plan(_, _) returned chosen {
+        and exports.parse(source) returns export
+        and exports.is_read_from(export, source)
+        and any read_plan(_, _) returned plan {
           (if options.plan is some(file) {
             any io.read(plan_path, _) returned plan_source {
-              plan_path == file.path() and plan.is_read_from(chosen, plan_source, flows)
+              plan_path == file.path() and plans.is_read_from(plan, plan_source, export)
             }
           } else {
-            chosen == Plan {}
+            plan == Plan {}
           })
-            and verify.are_faithful(pages, flows, chosen, Limits {
+            and verify.are_faithful(pages, export, plan, Limits {
               max_steps: options.max_steps,
               max_depth: options.max_depth,
             })
@@ -68,15 +68,15 @@ data Failure { trouble: Trouble, message: Text }
 
 fn read_export(file: cli.File) -> Export {
   source = io.read(file.path()) catch e { fail Failure { trouble: :bad_input, message: "{e}" } }
-  export.parse(source) catch e {
+  exports.parse(source) catch e {
     fail Failure { trouble: :bad_input, message: "{file.text()}: {e.message}" }
   }
 }
 
-fn read_plan(given: cli.File?, flows: Export) -> Plan {
+fn read_plan(given: cli.File?, export: Export) -> Plan {
   file = given else return Plan {}
   source = io.read(file.path()) catch e { fail Failure { trouble: :bad_input, message: "{e}" } }
-  plan.parse(source, flows) catch e {
+  plans.parse(source, export) catch e {
     fail Failure { trouble: :bad_input, message: "{file.text()}: {e.message}" }
   }
 }
@@ -119,21 +119,21 @@ fn left_to_name(pages: [Page]) -> List<Unnamed> {
   pages.filter_map(page => Unnamed { file: page.file, start: try page.to_name })
 }
 
-fn Unnamed.describe(self, flows: Export) -> Text {
-  "to name: {@file} starts at step {findings.quoted_id(flows, @start)}"
+fn Unnamed.describe(self, export: Export) -> Text {
+  "to name: {@file} starts at step {findings.quoted_id(export, @start)}"
 }
 
 // Prints a line for each page, then for each finding, then for each of `unnamed`, and nothing else.
-fn report(pages: [Page], found: [Finding], unnamed: [Unnamed], flows: Export) {
+fn report(pages: [Page], found: [Finding], unnamed: [Unnamed], export: Export) {
   claim Console.print.calls.size == pages.size + found.size + unnamed.size
   claim before Console.print(line) {
     if Console.print.calls.size < pages.size {
       line == "wrote {pages[Console.print.calls.size].file}"
     } else if found.get(Console.print.calls.size - pages.size) is some(finding) {
-      line == printf.replace_control_chars(finding.describe(flows))
+      line == printf.replace_control_chars(finding.describe(export))
     } else {
       unnamed.get(Console.print.calls.size - pages.size - found.size) is some(page)
-        and line == printf.replace_control_chars(page.describe(flows))
+        and line == printf.replace_control_chars(page.describe(export))
     }
   }
 
@@ -146,11 +146,11 @@ fn report(pages: [Page], found: [Finding], unnamed: [Unnamed], flows: Export) {
 
   for page in pages { Console.print("wrote {page.file}") }
   for finding in found {
-    Console.print(printf.replace_control_chars(finding.describe(flows)))
+    Console.print(printf.replace_control_chars(finding.describe(export)))
   }
 
   for page in unnamed {
-    Console.print(printf.replace_control_chars(page.describe(flows)))
+    Console.print(printf.replace_control_chars(page.describe(export)))
   }
 
   if Stdout.flush() is :failed(reason) {
@@ -168,14 +168,14 @@ fn run(options: Options) -> u8 {
 
   // The report is of the pages that were saved, and of exactly the findings of the export that was
   // read. The exit code says whether there are any. With a plan, it also has what's left to name.
-  claim before report(pages, found, unnamed, flows) {
+  claim before report(pages, found, unnamed, export) {
     (any save(_, saved) returned _ { saved == pages })
       and (if options.plan is none { unnamed.is_empty() } else { unnamed == left_to_name(pages) })
-      and findings.are_exact(found, flows.chart)
+      and findings.are_exact(found, export.chart)
       and any io.read(path, _) returned source {
         path == options.export_file.path()
-          and export.parse(source) returns parsed
-          and parsed == flows
+          and exports.parse(source) returns parsed
+          and parsed == export
       }
   }
 
@@ -190,10 +190,10 @@ fn run(options: Options) -> u8 {
     report failed _ or (report never called and not save returned _)
   }
 
-  flows = read_export(options.export_file)
-  chosen = read_plan(options.plan, flows)
+  export = read_export(options.export_file)
+  plan = read_plan(options.plan, export)
   limits = Limits { max_steps: options.max_steps, max_depth: options.max_depth }
-  pages = convert.convert(flows, limits, options.min_shared, chosen) catch e {
+  pages = convert.convert(export, limits, options.min_shared, plan) catch e {
     fail Failure { trouble: :bug, message: "nothing was saved, because of a bug: {e.reason}" }
   }
 
@@ -201,9 +201,9 @@ fn run(options: Options) -> u8 {
     fail Failure { trouble: :not_saved, message: "can't save {options.folder.text()}: {e}" }
   }
 
-  found = findings.find(flows.chart)
+  found = findings.find(export.chart)
   unnamed = if options.plan is none { [] } else { left_to_name(pages) }
-  report(pages, found, unnamed, flows)
+  report(pages, found, unnamed, export)
   if found.is_empty() { 0 } else { 1 }
 }
 

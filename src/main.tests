@@ -4,7 +4,7 @@ import json
 import server/scenarios {
   CommandResult, check_all_or_nothing, check_concurrent, read_file, run_command, write_file,
 }
-import ./scenes/exports { Sample, lamp }
+import ./scenes/fixtures { Sample, lamp }
 
 with scenarios
 

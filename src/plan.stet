@@ -1,6 +1,6 @@
 // Reads an editor's plan, whose format README.md describes.
 import json { Json }
-import ./export { Export }
+import ./export { Export, describe_error, is_tidied, tidy }
 import ./likeness { title_key }
 import ./naming { GivenNames }
 import ./routes
@@ -21,75 +21,75 @@ PlanJson is Json
 EntryJson is Json
 
 // The plan has all that its entries ask for, and its articles and their names all come from those.
-pub spec fn is_read_from(plan: Plan, source: [u8], flows: Export) -> Bool {
+pub spec fn is_read_from(plan: Plan, source: [u8], export: Export) -> Bool {
   json.decode_strict<PlanJson>(source) returns given
-    and (every entry in given.articles { is_kept(entry, plan, flows) })
-    and adds_nothing(plan, given.articles, flows)
+    and (every entry in given.articles { is_kept(entry, plan, export) })
+    and adds_nothing(plan, given.articles, export)
 }
 
-spec fn is_kept(entry: EntryJson, plan: Plan, flows: Export) -> Bool {
+spec fn is_kept(entry: EntryJson, plan: Plan, export: Export) -> Bool {
   opaque
 
   (if entry.file is some(file) { plan.files.all.has(file) })
     and (if entry.flow is some(title) {
-      entry.file is not none and any flow, flow_title in flows.flow_titles {
+      entry.file is not none and any flow, flow_title in export.flow_titles {
         title_key(flow_title) == title_key(title) and plan.files.of_article.get(flow) == entry.file
       }
     })
     and if entry.start is some(id) {
-      any step, source in flows.sources {
+      any step, source in export.sources {
         source.id == id
-          and if routes.is_reachable(flows.chart, step) { has_article(entry, plan, flows) }
+          and if routes.is_reachable(export.chart, step) { has_article(entry, plan, export) }
       }
     }
 }
 
-spec fn has_article(entry: EntryJson, plan: Plan, flows: Export) -> Bool {
+spec fn has_article(entry: EntryJson, plan: Plan, export: Export) -> Bool {
   any number, planned in plan.articles {
-    is_for(planned, entry, flows)
-      and plan.files.of_article.get(flows.flow_titles.size + number) == entry.file
+    is_asked_for(planned, entry, export)
+      and plan.files.of_article.get(export.flow_titles.size + number) == entry.file
   }
 }
 
-spec fn is_for(planned: Planned, entry: EntryJson, flows: Export) -> Bool {
-  source = flows.sources.get(planned.start) else return false
+spec fn is_asked_for(planned: Planned, entry: EntryJson, export: Export) -> Bool {
+  source = export.sources.get(planned.start) else return false
   title = entry.title else return false
-  entry.start == source.id and export.is_tidied(planned.title, title)
+  entry.start == source.id and is_tidied(planned.title, title)
 }
 
-spec fn adds_nothing(plan: Plan, entries: [EntryJson], flows: Export) -> Bool {
+spec fn adds_nothing(plan: Plan, entries: [EntryJson], export: Export) -> Bool {
   (every planned in plan.articles {
-    routes.is_reachable(flows.chart, planned.start)
-      and any entry in entries { is_for(planned, entry, flows) }
+    routes.is_reachable(export.chart, planned.start)
+      and any entry in entries { is_asked_for(planned, entry, export) }
   })
     and every at, file in plan.files.of_article {
-      at < flows.flow_titles.size + plan.articles.size
+      at < export.flow_titles.size + plan.articles.size
         and any entry in entries { entry.file == file }
     }
 }
 
-pub fn parse(source: [u8], flows: Export) -> Plan {
-  claim if succeeds { is_read_from(result, source, flows) }
+pub fn parse(source: [u8], export: Export) -> Plan {
+  claim if succeeds { is_read_from(result, source, export) }
 
   given = json.decode_strict<PlanJson>(source) catch e {
-    refuse_wrong_entry(source, flows)
-    fail BadPlan { message: export.describe(e) }
+    refuse_wrong_entry(source, export)
+    fail BadPlan { message: describe_error(e) }
   }
 
-  from_entries(given.articles, flows)
+  from_entries(given.articles, export)
 }
 
 // `faults` says what's wrong with the JSON of the entries at those positions.
-fn from_entries(entries: [EntryJson], flows: Export, faults: Map<Size, Text> = Map()) -> Plan {
+fn from_entries(entries: [EntryJson], export: Export, faults: Map<Size, Text> = Map()) -> Plan {
   claim if succeeds {
-    (every entry in entries { is_kept(entry, result, flows) })
-      and adds_nothing(result, entries, flows)
+    (every entry in entries { is_kept(entry, result, export) })
+      and adds_nothing(result, entries, export)
   }
 
-  var checker = Checker(flows), plan = Plan {}
+  var checker = Checker(export), plan = Plan {}
   for at, entry in entries {
     if faults.get(at) is some(reason) { fail entry.refusal(at, reason) }
-    plan.add(entry, entries, flows, edit checker) catch e { fail entry.refusal(at, e.reason) }
+    plan.add(entry, entries, export, edit checker) catch e { fail entry.refusal(at, e.reason) }
   }
 
   plan
@@ -97,7 +97,7 @@ fn from_entries(entries: [EntryJson], flows: Export, faults: Map<Size, Text> = M
 
 // For a plan that can't be decoded as a whole, fails at its first wrong entry, if it has one. That
 // may come before the one that couldn't be decoded.
-fn refuse_wrong_entry(source: [u8], flows: Export) {
+fn refuse_wrong_entry(source: [u8], export: Export) {
   any_json = json.Options { allow_duplicates: true, keep_deeper_raw: true }
   document = json.parse_with(source, any_json) catch _ { return }
   members = document.root().as_object() else return
@@ -107,12 +107,12 @@ fn refuse_wrong_entry(source: [u8], flows: Export) {
   for at, node in nodes.list() {
     entries.push(node.decode_strict<EntryJson>() catch e {
       path = e.path.trim_prefix("articles[{at}]").trim_prefix(".")
-      faults[at] = export.describe(json.Error { ..e, path })
+      faults[at] = describe_error(json.Error { ..e, path })
       salvage(node)
     })
   }
 
-  _ = from_entries(entries, flows, faults)
+  _ = from_entries(entries, export, faults)
 }
 
 // Enough of a malformed entry to name it, and to allow a `file` that's named after its title.
@@ -141,17 +141,17 @@ fn Plan.add(
   edit self,
   entry: EntryJson,
   entries: [EntryJson],
-  flows: Export,
+  export: Export,
   edit checker: Checker,
 ) {
-  proved require checker.is_for(flows), entries.has(entry), adds_nothing(self, entries, flows)
+  proved require checker.indexes(export), entries.has(entry), adds_nothing(self, entries, export)
   claim if succeeds {
-    checker.is_for(flows) and adds_nothing(self, entries, flows) and is_kept(entry, self, flows)
+    checker.indexes(export) and adds_nothing(self, entries, export) and is_kept(entry, self, export)
   }
 
   claim if succeeds {
     every other in entries {
-      if is_kept(other, old self, flows) { is_kept(other, self, flows) }
+      if is_kept(other, old self, export) { is_kept(other, self, export) }
     }
   }
 
@@ -159,7 +159,7 @@ fn Plan.add(
   if entry.start is some(id) {
     planned = checker.check_step(id, entry)
     if checker.reached.has(planned.start) {
-      article = flows.flow_titles.size + @articles.size
+      article = export.flow_titles.size + @articles.size
       @articles.push(planned)
     }
   } else {
@@ -169,7 +169,7 @@ fn Plan.add(
   }
 
   file = entry.file else return
-  if not is_file_name(file, flows, entries) {
+  if not is_file_name(file, export, entries) {
     fail Mistake { reason: "{json.quote(file)} isn't a file name" }
   }
 
@@ -182,41 +182,41 @@ fn Plan.add(
 
 // Any name that the program makes is allowed, even one with an accent that isn't composed. Only a
 // title that has an apostrophe between a letter and its accent makes such a name.
-fn is_file_name(file: Str, flows: Export, entries: [EntryJson]) -> Bool {
+fn is_file_name(file: Str, export: Export, entries: [EntryJson]) -> Bool {
   if naming.is_well_spelled(file) { return true }
-  titles = flows.flow_titles
+  titles = export.flow_titles
     + entries.filter_map(entry => entry.title)
-    + flows.sources.filter_map(source => source.title)
-    + flows.chart.steps.map(step => naming.title_from(step.screen.text))
+    + export.sources.filter_map(source => source.title)
+    + export.chart.steps.map(step => naming.title_from(step.screen.text))
 
   titles.any(title => naming.is_named_after(file, title))
 }
 
 // What an entry may name, and what the export and the earlier entries have used up.
 type Checker {
-  steps: Map<Text, Size> = Map(),  // by their ids
-  flows: Map<Text, Size> = Map(),  // by their titles' keys
+  step_by_id: Map<Text, Size> = Map(),
+  flow_by_title_key: Map<Text, Size> = Map(),
   flow_starts: Set<Size>,
   reached: Set<Size>,
   planned_steps: Set<Size> = Set(),
   planned_title_keys: Set<Text> = Set(),
 }
 
-spec fn Checker.is_for(self, flows: Export) -> Bool {
-  (every id, at in @steps { flows.sources.get(at)?.id == id })
-    and (every key, at in @flows {
-      flows.flow_titles.get(at) is some(title) and title_key(title) == key
+spec fn Checker.indexes(self, export: Export) -> Bool {
+  (every id, at in @step_by_id { export.sources.get(at)?.id == id })
+    and (every key, at in @flow_by_title_key {
+      export.flow_titles.get(at) is some(title) and title_key(title) == key
     })
-    and every at: Size { @reached.has(at) == routes.is_reachable(flows.chart, at) }
+    and every at: Size { @reached.has(at) == routes.is_reachable(export.chart, at) }
 }
 
-fn Checker.new(flows: Export) -> Checker {
-  claim result.is_for(flows)
+fn Checker.new(export: Export) -> Checker {
+  claim result.indexes(export)
 
-  reached = routes.reachable_steps(flows.chart)
-  var checker = Checker { flow_starts: Set.of(flows.chart.starts), reached }
-  for at, source in flows.sources { checker.steps[source.id] = at }
-  for at, title in flows.flow_titles { checker.flows[title_key(title)] = at }
+  reached = routes.reachable_steps(export.chart)
+  var checker = Checker { flow_starts: Set.of(export.chart.starts), reached }
+  for at, source in export.sources { checker.step_by_id[source.id] = at }
+  for at, title in export.flow_titles { checker.flow_by_title_key[title_key(title)] = at }
   checker
 }
 
@@ -227,7 +227,7 @@ fn Checker.check_flow(self, entry: EntryJson) -> Size {
   }
 
   if entry.file is none { fail Mistake { reason: "it needs a file" } }
-  @flows.get(title_key(title)) else fail Mistake { reason: "it isn't a flow" }
+  @flow_by_title_key.get(title_key(title)) else fail Mistake { reason: "it isn't a flow" }
 }
 
 fn Checker.check_step(edit self, id: Str, entry: EntryJson) -> Planned {
@@ -236,15 +236,13 @@ fn Checker.check_step(edit self, id: Str, entry: EntryJson) -> Planned {
   }
 
   given_title = entry.title else fail Mistake { reason: "it needs a title" }
-  start = @steps.get(id) else fail Mistake { reason: "it isn't a step" }
+  start = @step_by_id.get(id) else fail Mistake { reason: "it isn't a step" }
   if @flow_starts.has(start) { fail Mistake { reason: "a flow starts here" } }
   if not @planned_steps.add(start) { fail Mistake { reason: "it is planned twice" } }
-  title = export.tidy(given_title) catch fault {
-    fail Mistake { reason: "its title {fault.message}" }
-  }
+  title = tidy(given_title) catch fault { fail Mistake { reason: "its title {fault.message}" } }
 
   key = title_key(title)
-  if @flows.has(key) or not @planned_title_keys.add(key) {
+  if @flow_by_title_key.has(key) or not @planned_title_keys.add(key) {
     fail Mistake { reason: "another article has this title" }
   }
 

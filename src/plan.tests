@@ -197,20 +197,20 @@ const name_pieces: List<Text> = [
 fn expect_its_names_allowed(title: Str) {
   if likeness.is_blank(title) { return }
   for place in 0..4 {
-    var flows = sketch("a>b b"), own = copy title, other = entry("b", "Other")
+    var export = sketch("a>b b"), own = copy title, other = entry("b", "Other")
     match place {
-      0 => flows.flow_titles[0] = title
-      1 => flows.sources[1].title = title
+      0 => export.flow_titles[0] = title
+      1 => export.sources[1].title = title
       2 => other = entry("b", title)
       else => {
-        flows.chart.steps[1].screen.text = title
+        export.chart.steps[1].screen.text = title
         own = naming.title_from(title)
       }
     }
 
     for file in naming.file_names([own, own, "{own} (2) (part 10)"]) {
-      entries = "{flow_entry(flows.flow_titles[0], file)}, {other}"
-      expect parse(`{"articles": [` + entries + "]}", flows) succeeds
+      entries = "{flow_entry(export.flow_titles[0], file)}, {other}"
+      expect parse(`{"articles": [` + entries + "]}", export) succeeds
     }
   }
 }

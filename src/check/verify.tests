@@ -64,14 +64,14 @@ test "a broken link is caught" {
 
 // Steps a and b of the export have a warning, and c leads back to `target`, which is step `number`.
 fn range_verdict(range: Str, target: Str = "a", number: Int = 1) -> Text {
-  var flows = sketch("a>b b>c c>{target}")
-  for edit step in flows.chart.steps[..2] { step.screen.warnings = ["Hot."] }
+  var export = sketch("a>b b>c c>{target}")
+  for edit step in export.chart.steps[..2] { step.screen.warnings = ["Hot."] }
   text = "# Flow a\n\n1. **Warning{range}:** Hot.\\\n   A\n\n2. B\n\n"
     + "3. C *Go back to [step {number}](#step-{number}).*\n"
 
   anchored = text.replace("\n{number}. ", "\n{number}. <a id=\"step-{number}\"></a>")
   pages = [Page { file: "flow-a.md", text: anchored }]
-  verify(flows, Limits { max_steps: 3, max_depth: 1 }, pages) catch e { return e.reason }
+  verify(export, Limits { max_steps: 3, max_depth: 1 }, pages) catch e { return e.reason }
   "passed"
 }
 
@@ -91,34 +91,34 @@ fn ending(file: Str, title: Str, step: Str) -> Page {
 }
 
 test "articles can't have each other's flow titles" {
-  flows = sketch("a b", starts: "a b")
+  export = sketch("a b", starts: "a b")
   limits = Limits { max_steps: 1, max_depth: 1 }
   right = [ending("flow-a.md", "Flow a", "A"), ending("flow-b.md", "Flow b", "B")]
   swapped = [ending("flow-b.md", "Flow b", "A"), ending("flow-a.md", "Flow a", "B")]
-  expect verify(flows, limits, right) succeeds
-  expect verify(flows, limits, swapped) fails Mismatch {
+  expect verify(export, limits, right) succeeds
+  expect verify(export, limits, swapped) fails Mismatch {
     reason: "a flow's article doesn't have its title",
   }
 }
 
 // Flow a goes on to step b, in an article that has this title and file.
-fn title_verdict(flows: Export, title: Str, file: Str, to_name: Size? = 1) -> Text {
-  warnings = flows.chart.steps[1].screen.warnings.map(text => "**Warning:** {text}\\\n   ")
+fn title_verdict(export: Export, title: Str, file: Str, to_name: Size? = 1) -> Text {
+  warnings = export.chart.steps[1].screen.warnings.map(text => "**Warning:** {text}\\\n   ")
   pages = [
     Page { file: "flow-a.md", text: "# Flow a\n\n1. A *Continue with [{title}]({file}).*\n" },
     Page { ..ending(file, title, warnings.join("") + "B"), to_name },
   ]
 
-  verify(flows, Limits { max_steps: 1, max_depth: 1 }, pages) catch e { return e.reason }
+  verify(export, Limits { max_steps: 1, max_depth: 1 }, pages) catch e { return e.reason }
   "passed"
 }
 
 const misnamed = "an article isn't named for its first step"
 
 fn with_warning() -> Export {
-  var flows = sketch("a>b b")
-  flows.chart.steps[1].screen.warnings = ["Hot."]
-  flows
+  var export = sketch("a>b b")
+  export.chart.steps[1].screen.warnings = ["Hot."]
+  export
 }
 
 test "only a step without warnings may lend its words to a title" {
@@ -132,16 +132,16 @@ test "only a step without warnings may lend its words to a title" {
 }
 
 test "an article can't take another step's or a flow's name" {
-  var flows = sketch("a>b b")
-  flows.sources[0].title = "Start"
-  expect title_verdict(flows, each("A", "Start", "Flow a", "Next steps"), "x.md") == misnamed
+  var export = sketch("a>b b")
+  export.sources[0].title = "Start"
+  expect title_verdict(export, each("A", "Start", "Flow a", "Next steps"), "x.md") == misnamed
 }
 
 test "a title that an editor gave has to be used" {
-  var flows = with_warning()
-  flows.sources[1].title = "B"
-  expect title_verdict(flows, "B", "b.md") == "passed"
-  expect title_verdict(flows, "Next steps", "next-steps.md") == misnamed
+  var export = with_warning()
+  export.sources[1].title = "B"
+  expect title_verdict(export, "B", "b.md") == "passed"
+  expect title_verdict(export, "Next steps", "next-steps.md") == misnamed
 }
 
 test "a file name can't have words that its title doesn't" {
@@ -150,12 +150,13 @@ test "a file name can't have words that its title doesn't" {
 }
 
 test "a title that's like an earlier one has to have a number, and no other may" {
-  var flows = sketch("a>b b")
-  expect title_verdict(flows, "B (2)", "b-2.md") == misnamed
-  flows.sources[1].title = "FLOW  A"
-  expect title_verdict(flows, "FLOW  A", "flow-a-2.md") == "two articles have titles that are alike"
-  expect title_verdict(flows, "FLOW  A (2)", "flow-a-2.md") == "passed"
-  expect title_verdict(flows, each("Flow a (2)", "FLOW  A (B)", "FLOW  A (2) B"), "x.md")
+  var export = sketch("a>b b")
+  expect title_verdict(export, "B (2)", "b-2.md") == misnamed
+  export.sources[1].title = "FLOW  A"
+  expect title_verdict(export, "FLOW  A", "flow-a-2.md")
+    == "two articles have titles that are alike"
+  expect title_verdict(export, "FLOW  A (2)", "flow-a-2.md") == "passed"
+  expect title_verdict(export, each("Flow a (2)", "FLOW  A (B)", "FLOW  A (2) B"), "x.md")
     == misnamed
 }
 
@@ -167,10 +168,10 @@ fn plan_verdict(first: Str, second: Str) -> Text {
     Page { file: "mine.md", text: "{second}\n" },
   ]
 
-  var flows = sketch("a?b,c b c")
-  flows.chart.steps[1].screen.text = "C"  // Only the way there tells b from c.
+  var export = sketch("a?b,c b c")
+  export.chart.steps[1].screen.text = "C"  // Only the way there tells b from c.
   plan = Plan { articles: [Planned { start: 2, title: "Mine" }] }
-  verify(flows, Limits { max_steps: 9, max_depth: 2 }, pages, plan) catch e { return e.reason }
+  verify(export, Limits { max_steps: 9, max_depth: 2 }, pages, plan) catch e { return e.reason }
 
   "passed"
 }
@@ -191,12 +192,12 @@ test "a planned article has to begin at its own step, and have its title" {
 }
 
 test "a planned step has an article, and is written nowhere else" {
-  flows = sketch("a?b,b b")
+  export = sketch("a?b,b b")
   limits = Limits { max_steps: 9, max_depth: 2 }
   plan = Plan { articles: [Planned { start: 1, title: "Mine" }] }
   front = "# Flow a\n\n1. A\n\n   - **Yes:** B *Stop here.*\n\n   - **No:** "
   expect verify(
-    flows,
+    export,
     limits,
     [Page { file: "flow-a.md", text: front + "B *Stop here.*\n" }],
     plan,
@@ -207,36 +208,36 @@ test "a planned step has an article, and is written nowhere else" {
     ending("mine.md", "Mine", "B"),
   ]
 
-  expect verify(flows, limits, pages, plan) fails Mismatch {
+  expect verify(export, limits, pages, plan) fails Mismatch {
     reason: "a planned step is written twice",
   }
 }
 
 test "a given file name has to be used, and only for its own article" {
-  flows = sketch("a")
+  export = sketch("a")
   limits = Limits { max_steps: 1, max_depth: 1 }
   var plan = Plan {}
   plan.files.all.add("flow-a.md")
-  expect verify(flows, limits, [ending("flow-a-2.md", "Flow a", "A")], plan) succeeds
-  expect verify(flows, limits, [ending("flow-a.md", "Flow a", "A")], plan) fails Mismatch { .. }
+  expect verify(export, limits, [ending("flow-a-2.md", "Flow a", "A")], plan) succeeds
+  expect verify(export, limits, [ending("flow-a.md", "Flow a", "A")], plan) fails Mismatch { .. }
 
   plan.files.all.add("mine.md")
   plan.files.of_article[0] = "mine.md"
-  expect verify(flows, limits, [ending("mine.md", "Flow a", "A")], plan) succeeds
-  expect verify(flows, limits, [ending("flow-a-2.md", "Flow a", "A")], plan) fails Mismatch { .. }
+  expect verify(export, limits, [ending("mine.md", "Flow a", "A")], plan) succeeds
+  expect verify(export, limits, [ending("flow-a-2.md", "Flow a", "A")], plan) fails Mismatch { .. }
 }
 
 const mislisted = "the list of what's left to name is wrong"
 
 test "a made-up title has to be left to name, at its article's first step" {
-  var flows = sketch("a>b b")
-  expect title_verdict(flows, "B", "b.md", to_name: none) == mislisted
-  expect title_verdict(flows, "B", "b.md", to_name: 0) == mislisted
-  flows.sources[1].title = "B"
-  expect title_verdict(flows, "B", "b.md", to_name: none) == "passed"
-  expect title_verdict(flows, "Flow a (part 2)", "flow-a-part-2.md", to_name: none) == mislisted
-  flows.sources[1].title = "Flow a"
-  expect title_verdict(flows, "Flow a (2)", "flow-a-2.md", to_name: none) == mislisted
+  var export = sketch("a>b b")
+  expect title_verdict(export, "B", "b.md", to_name: none) == mislisted
+  expect title_verdict(export, "B", "b.md", to_name: 0) == mislisted
+  export.sources[1].title = "B"
+  expect title_verdict(export, "B", "b.md", to_name: none) == "passed"
+  expect title_verdict(export, "Flow a (part 2)", "flow-a-part-2.md", to_name: none) == mislisted
+  export.sources[1].title = "Flow a"
+  expect title_verdict(export, "Flow a (2)", "flow-a-2.md", to_name: none) == mislisted
 }
 
 test "a flow's article isn't left to name" {

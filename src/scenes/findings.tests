@@ -1,7 +1,7 @@
 // The report's lines on unreachable steps and dead ends.
 import server/scenarios { CommandResult }
 import ../main { run_on, with_tool }
-import ./exports { ending, instruction, lamp, question, sample }
+import ./fixtures { ending, instruction, lamp, question, sample }
 
 with scenarios
 

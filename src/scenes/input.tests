@@ -2,7 +2,7 @@
 import json
 import server/scenarios { CommandResult, run_command }
 import ../main { run_on, run_on_json, with_tool }
-import ./exports { ending, lamp, question, router, sample }
+import ./fixtures { ending, lamp, question, router, sample }
 
 with scenarios
 

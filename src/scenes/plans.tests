@@ -1,7 +1,7 @@
 // What a plan does to the articles, and how a wrong one is refused.
 import server/scenarios { CommandResult, read_file, run_command }
 import ../main { headings, run_on, with_tool }
-import ./exports { SampleStep, ending, ending_from, instruction, lamp, question, sample }
+import ./fixtures { SampleStep, ending, ending_from, instruction, lamp, question, sample }
 
 with scenarios
 

@@ -1,7 +1,7 @@
 // Which steps get an article of their own, and which are repeated or stay where they are.
 import server/scenarios { read_file }
 import ../main { run_on, saved_names, with_tool }
-import ./exports { Sample, SampleFlow, SampleStep, ending, instruction, phone, question, sample }
+import ./fixtures { Sample, SampleFlow, SampleStep, ending, instruction, phone, question, sample }
 
 with scenarios
 

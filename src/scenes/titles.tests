@@ -1,7 +1,7 @@
 // The titles that articles get: a step's own, its first sentence, "Next steps", and their numbers.
 import server/scenarios { CommandResult, read_file }
 import ../main { headings, run_on, saved_names, with_tool }
-import ./exports { Sample, ending, instruction, phone, question, router, sample }
+import ./fixtures { Sample, ending, instruction, phone, question, router, sample }
 
 with scenarios
 

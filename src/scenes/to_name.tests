@@ -1,7 +1,7 @@
 // The report's "to name" lines, which list the titles that were made up.
 import server/scenarios { CommandResult, read_file, run_command }
 import ../main { headings, run_on, with_tool }
-import ./exports { SampleFlow, ending, ending_from, instruction, lamp, question, sample }
+import ./fixtures { SampleFlow, ending, ending_from, instruction, lamp, question, sample }
 
 with scenarios
 

@@ -1,7 +1,7 @@
 // How warnings are written: once for a range of steps, and in bold if they have several lines.
 import server/scenarios { CommandResult, read_file }
 import ../main { run_on, with_tool }
-import ./exports { SampleStep, ending, instruction, question, sample }
+import ./fixtures { SampleStep, ending, instruction, question, sample }
 
 with scenarios
 

@@ -2,9 +2,9 @@ import ../samples { DrawnStep, from_drawn, sketch }
 import ./repeats { Separated }
 
 fn heads(steps: Str, starts: Str = "a", max_steps: Int = 20) -> Text {
-  flows = sketch(steps, starts)
-  chosen = choose_heads(flows.chart, Limits { max_steps, max_depth: 2 }, min_shared: 3)
-  chosen.map(step => flows.sources[step].id).join(" ")
+  export = sketch(steps, starts)
+  chosen = choose_heads(export.chart, Limits { max_steps, max_depth: 2 }, min_shared: 3)
+  chosen.map(step => export.sources[step].id).join(" ")
 }
 
 test "what two flows share is an article" {
@@ -181,9 +181,9 @@ test "a shared ending is measured as it would be written, whatever leads to its 
     + "{shared_part.steps("s")} {other.steps("d")} {other_steps}"
 
   size = size_as_article(steps, "s0")
-  flows = sketch(steps, flow_starts)
+  export = sketch(steps, flow_starts)
   for min_shared in size..=size + 1 {
-    chosen = choose_heads(flows.chart, Limits { max_steps: 1000, max_depth: 2 }, min_shared)
-    expect chosen.any(step => flows.sources[step].id == "s0") == (min_shared == size)
+    chosen = choose_heads(export.chart, Limits { max_steps: 1000, max_depth: 2 }, min_shared)
+    expect chosen.any(step => export.sources[step].id == "s0") == (min_shared == size)
   }
 }

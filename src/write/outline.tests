@@ -2,10 +2,10 @@ import ../samples { sketch }
 
 // The steps in order, each with a > for every case that it's inside.
 fn layout(steps: Str, max_steps: Int = 20, max_depth: Int = 2) -> Text {
-  flows = sketch(steps)
-  entries = outline(flows.chart, Set.of(flows.chart.starts), Limits { max_steps, max_depth })[0]
+  export = sketch(steps)
+  entries = outline(export.chart, Set.of(export.chart.starts), Limits { max_steps, max_depth })[0]
   listed = entries.filter(entry => not entry.is_case())
-  listed.map(entry => ">".repeat(entry.depth) + flows.sources[entry.step].id).join(" ")
+  listed.map(entry => ">".repeat(entry.depth) + export.sources[entry.step].id).join(" ")
 }
 
 test "branches are indented, and numbering goes on where they meet" {

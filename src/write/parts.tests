@@ -4,11 +4,11 @@ import ./outline
 
 // The steps of each part, with a space between parts.
 fn cut(steps: Str, max_steps: Int) -> Text {
-  flows = sketch(steps)
+  export = sketch(steps)
   limits = Limits { max_steps, max_depth: 2 }
-  entries = outline.outline(flows.chart, Set.of(flows.chart.starts), limits)[0]
-  parts = split(flows.chart, entries, max_steps).map(part => {
-    part.filter(entry => not entry.is_case()).map(entry => flows.sources[entry.step].id).join("")
+  entries = outline.outline(export.chart, Set.of(export.chart.starts), limits)[0]
+  parts = split(export.chart, entries, max_steps).map(part => {
+    part.filter(entry => not entry.is_case()).map(entry => export.sources[entry.step].id).join("")
   })
 
   parts.join(" ")

@@ -2,9 +2,9 @@ import ../samples { sketch }
 
 // The id of every step in the result, in alphabetical order.
 fn copied(steps: Str, starts: Str = "a") -> Text {
-  flows = sketch(steps, starts)
-  separated = separate(flows.chart, Set.of(flows.chart.starts))
-  separated.origins.map(origin => flows.sources[origin].id).sorted().join("")
+  export = sketch(steps, starts)
+  separated = separate(export.chart, Set.of(export.chart.starts))
+  separated.origins.map(origin => export.sources[origin].id).sorted().join("")
 }
 
 test "each article has one copy of what it shares" {
