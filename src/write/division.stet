@@ -1,7 +1,8 @@
 // Chooses the steps that articles start at, which are called heads.
-import graph { Dominators, Graph }
+import graph
 import ../chart { Chart, Screen, Step }
 import ../output { Count, Limits }
+import ./meetings { Meetings }
 import ./outline { max_case_steps }
 import ./shape { Shape }
 
@@ -17,7 +18,7 @@ data Stretch {
   size: Size = 1,              // This leaves out `endings`, and what has moved to other articles.
   weight: Int = 1,             // That of the steps that `size` counts.
   endings: Set<Size> = Set(),  // The stretch around this one takes these once it's measured.
-  has_meeting: Bool = false,   // Whether branches meet later in it, other than at a last step.
+  meets_again: Bool = false,   // Whether branches meet later in it, other than at a last step.
 
   // A bound on the weight that an article would have from its first step on. It's none if those
   // steps have a loop, or weigh too much to repeat.
@@ -38,13 +39,18 @@ type Divider {
   limits: Limits,
   min_shared: Count,
   most_weight: Int,  // No article weighs more.
-  dominated: List<Size>,
-  inevitable: Dominators,
+  meetings: Meetings,
   stretches: List<Stretch>,
   heads: Set<Size>,
 }
 
-fn Divider.new(chart: Chart, shape: Shape, limits: Limits, min_shared: Count) -> Divider {
+fn Divider.new(
+  chart: Chart,
+  shape: Shape,
+  limits: Limits,
+  min_shared: Count,
+  take heads: Set<Size>,
+) -> Divider {
   Divider {
     chart,
     shape,
@@ -53,10 +59,9 @@ fn Divider.new(chart: Chart, shape: Shape, limits: Limits, min_shared: Count) ->
 
     // A step is written at most once for each way to it, and a question at most once.
     most_weight: 1 + chart.steps.sum(step => step.next.size + weight_of(step) - 1),
-    dominated: count_dominated(chart, shape),
-    inevitable: post_dominators(chart),
+    meetings: Meetings(chart, shape, limits.max_steps),
     stretches: List.filled(chart.steps.size, Stretch {}),
-    heads: Set.of(chart.starts),
+    heads,
   }
 }
 
@@ -65,31 +70,31 @@ fn Divider.new(chart: Chart, shape: Shape, limits: Limits, min_shared: Count) ->
 pub fn choose_heads(chart: Chart, limits: Limits, min_shared: Count) -> Set<Size> {
   // The ending steps go first. Each answer gets a copy of one that starts no article, so it can
   // make no difference to the rest whether answers shared it.
-  var settled = Set.of(chart.starts)
-  settled.extend(choose_ending_heads(chart, limits, min_shared))
-  copied = copy_replies(chart, settled)
+  first_heads = Set.of(chart.starts + shared_ending_steps(chart, limits, min_shared))
+  copied = copy_replies(chart, first_heads)
   shape = Shape(copied)
-  var divider = Divider(copied, shape, limits, min_shared)
-  divider.heads = settled
+  var divider = Divider(copied, shape, limits, min_shared, first_heads)
   for step in reverse shape.order {
     divider.move_long_branches(step)
     divider.measure(step)
     if not divider.is_ending(step) and divider.is_shared_article(step) { divider.heads.add(step) }
   }
 
-  var heads = Set.of(chart.starts)
-  heads.extend(shape.order.filter(step => divider.heads.has(step)))
-  heads
+  Set.of(chart.starts + shape.order.filter(step => divider.heads.has(step)))
 }
 
-// The ending steps that are shared articles by themselves.
-fn choose_ending_heads(chart: Chart, limits: Limits, min_shared: Count) -> List<Size> {
+// The ending steps that are articles by themselves. This is `is_shared_article` for a stretch of
+// one step, which leads nowhere and so needs no measuring.
+fn shared_ending_steps(chart: Chart, limits: Limits, min_shared: Count) -> List<Size> {
+  // An ending step has no answers, so it weighs 1, and is too short for any higher `min_shared`.
   if min_shared > 1 { return [] }
+
   shape = Shape(chart)
-  var divider = Divider(chart, shape, limits, min_shared)
-  endings = shape.order.filter(step => chart.steps[step].is_ending())
-  for ending in endings { divider.measure(ending) }
-  endings.filter(ending => divider.is_shared_article(ending))
+  meetings = Meetings(chart, shape, limits.max_steps)
+  shape.order.filter(
+    step => chart.steps[step].is_ending()
+      and (shape.parent(step) is none or meetings.is_break(step, meets_again: false))
+  )
 }
 
 // The copies come after the chart's own steps. They're only counted, so they need no words.
@@ -109,37 +114,11 @@ fn copy_replies(chart: Chart, heads: Set<Size>) -> Chart {
 
 // Whether a step that has just been measured begins a shared stretch that gets an article.
 fn Divider.is_shared_article(self, step: Size) -> Bool {
-  parent = @shape.parent(step) else return not @is_short(step)
+  if @shape.parent(step) is none { return not @is_short(step) }  // Different flows meet here.
   stretch = @stretches[step]
-
-  // Where branches meet, the numbering usually just goes on. But not if the branches fill an
-  // article by themselves, or if this is an ending that only some of the readers get to.
-  is_far = @dominated[parent] - @dominated[step] >= @limits.max_steps
-  is_one_ending = not stretch.has_meeting and not @inevitable.dominates(step, parent)
-  is_long_and_shared = @shape.is_meeting(step) and stretch.written_weight() >= @min_shared
-  is_long_and_shared and @stands_alone(step) and (is_far or is_one_ending)
-}
-
-// How many steps each step dominates, counting itself.
-fn count_dominated(chart: Chart, shape: Shape) -> List<Size> {
-  var counts = List<Size>.filled(chart.steps.size, 1)
-  for step in reverse shape.order {
-    if shape.parent(step) is some(parent) { counts[parent] += counts[step] }
-  }
-
-  counts
-}
-
-// In the result, a step dominates another if no reader can finish from the other without passing
-// it.
-fn post_dominators(chart: Chart) -> Dominators {
-  finish = chart.steps.size
-  edges = Graph.filled_by(finish + 1, (edges, at) => if chart.steps.get(at) is some(step) {
-    if step.is_ending() { edges.add(finish) }
-    for next in step.next { edges.add(next else finish) }
-  })
-
-  edges.reversed().dominators(finish)
+  stretch.written_weight() >= @min_shared
+    and @stands_alone(step)
+    and @meetings.is_break(step, stretch.meets_again)
 }
 
 // Ending steps are left out, since they're counted with the steps that lead to them.
@@ -190,7 +169,7 @@ fn Divider.measure(edit self, step: Size) {
 
   for child in @shape.children(step) {
     if @is_ending(child) { continue }
-    if @shape.is_meeting(child) or @stretches[child].has_meeting { stretch.has_meeting = true }
+    if @shape.is_meeting(child) or @stretches[child].meets_again { stretch.meets_again = true }
     if @heads.has(child) { continue }
     stretch.size += @stretches[child].size
     stretch.weight += @stretches[child].weight
