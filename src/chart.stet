@@ -15,11 +15,6 @@ pub data Chart { steps: List<Step>, starts: List<Size> }
 
 pub fn Chart.successors(self, at: Size) -> List<Size> { @steps[at].next.filter_map(next => next) }
 
-// Whether this way is an answer that leads straight to an ending, and so gets its own copy of that.
-pub fn Chart.is_reply(self, from: Size, to: Size) -> Bool {
-  @steps[from].is_question() and @steps[to].is_ending()
-}
-
 // Whether every start and every way on, other than a dead end, is one of the chart's steps.
 pub spec fn Chart.is_whole(self) -> Bool {
   (every start in @starts { start < @steps.size }) and every step in @steps {

@@ -30,11 +30,8 @@ pub fn convert(
 fn lay_out(export: Export, plan: Plan, limits: Limits, min_shared: Count) -> List<Page> {
   flow_titles = export.flow_titles + plan.articles.map(planned => planned.title)
   starts = export.chart.starts + plan.articles.map(planned => planned.start)
-  Separated { chart, heads, origins } = if plan.articles.is_empty() {
-    divide(export.chart, limits, min_shared)  // This spares a copy of all the steps.
-  } else {
-    divide(Chart { steps: export.chart.steps, starts }, limits, min_shared)
-  }
+  Separated { chart, heads, origins } =
+    division.divide(Chart { steps: export.chart.steps, starts }, limits, min_shared)
 
   var articles = List<Article>(), flow_at = Map<Size, Size>()
   for flow, start in chart.starts {
@@ -63,10 +60,6 @@ fn lay_out(export: Export, plan: Plan, limits: Limits, min_shared: Count) -> Lis
   }
 
   markdown.write(chart, articles, plan.files)
-}
-
-fn divide(chart: Chart, limits: Limits, min_shared: Count) -> Separated {
-  repeats.separate(chart, division.choose_heads(chart, limits, min_shared))
 }
 
 // A title is read without the step's warnings, so it takes no words from a step that has any.

@@ -417,8 +417,8 @@ fn with_copies(take export: Export, ending: Size) -> Export {
 
 fn expect_same_with_copies(export: Export, ending: Size, limits: Limits, min_shared: Count) {
   copied = with_copies(export, ending)
-  if division.choose_heads(export.chart, limits, min_shared).has(ending) { return }
-  if division.choose_heads(copied.chart, limits, min_shared).has(ending) { return }
+  if division.head_steps(export.chart, limits, min_shared).has(ending) { return }
+  if division.head_steps(copied.chart, limits, min_shared).has(ending) { return }
   expect convert(export, limits, min_shared).map(page => (page.file, page.text))
     == convert(copied, limits, min_shared).map(page => (page.file, page.text))
 }

@@ -1,9 +1,10 @@
-// Chooses the steps that articles start at, which are called heads.
+// Divides a chart into articles. The steps that they start at are called heads.
 import graph
-import ../chart { Chart, Screen, Step }
+import ../chart { Chart, Step }
 import ../output { Count, Limits }
 import ./meetings { Meetings }
 import ./outline { max_case_steps }
+import ./repeats { Separated }
 import ./shape { Shape }
 
 const free_answers = 5
@@ -65,15 +66,26 @@ fn Divider.new(
   }
 }
 
-// The flows' starts come first. `min_shared` is the weight that makes a shared stretch long. Only a
-// short ending can be reached from more than one head without passing another.
-pub fn choose_heads(chart: Chart, limits: Limits, min_shared: Count) -> Set<Size> {
-  // The ending steps go first. Each answer gets a copy of one that starts no article, so it can
-  // make no difference to the rest whether answers shared it.
+// The flows' starts are the first heads. `min_shared` is the weight that makes a shared stretch
+// long.
+pub fn divide(take chart: Chart, limits: Limits, min_shared: Count) -> Separated {
+  // The ending steps are decided first. Each answer then gets a copy of one that starts no article,
+  // so it can make no difference to the rest whether answers shared it.
   first_heads = Set.of(chart.starts + shared_ending_steps(chart, limits, min_shared))
-  copied = copy_replies(chart, first_heads)
-  shape = Shape(copied)
-  var divider = Divider(copied, shape, limits, min_shared, first_heads)
+  unshared = repeats.copy_replies(chart, first_heads)
+  repeats.separate(unshared, choose_heads(unshared.chart, limits, min_shared, first_heads))
+}
+
+// Returns all the heads, in reading order after the flows' starts. Only a short ending can be
+// reached from more than one of them without passing another.
+fn choose_heads(
+  chart: Chart,
+  limits: Limits,
+  min_shared: Count,
+  take first_heads: Set<Size>,
+) -> Set<Size> {
+  shape = Shape(chart)
+  var divider = Divider(chart, shape, limits, min_shared, first_heads)
   for step in reverse shape.order {
     divider.move_long_branches(step)
     divider.measure(step)
@@ -95,21 +107,6 @@ fn shared_ending_steps(chart: Chart, limits: Limits, min_shared: Count) -> List<
     step => chart.steps[step].is_ending()
       and (shape.parent(step) is none or meetings.is_break(step, meets_again: false))
   )
-}
-
-// The copies come after the chart's own steps. They're only counted, so they need no words.
-fn copy_replies(chart: Chart, heads: Set<Size>) -> Chart {
-  var copied = copy chart
-  for at, step in chart.steps {
-    for way, next in step.next {
-      if next is some(target) and chart.is_reply(at, target) and not heads.has(target) {
-        copied.steps[at].next[way] = copied.steps.size
-        copied.steps.push(Step { screen: Screen { text: "" }, next: [] })
-      }
-    }
-  }
-
-  copied
 }
 
 // Whether a step that has just been measured begins a shared stretch that gets an article.

@@ -1,9 +1,14 @@
 import ../samples { DrawnStep, from_drawn, sketch }
-import ./repeats { Separated }
+
+// The steps of the chart that its articles start at.
+pub fn head_steps(flowchart: Chart, limits: Limits, min_shared: Count) -> List<Size> {
+  divided = divide(flowchart, limits, min_shared)
+  divided.heads.map(head => divided.origins[head])
+}
 
 fn heads(steps: Str, starts: Str = "a", max_steps: Int = 20) -> Text {
   export = sketch(steps, starts)
-  chosen = choose_heads(export.chart, Limits { max_steps, max_depth: 2 }, min_shared: 3)
+  chosen = head_steps(export.chart, Limits { max_steps, max_depth: 2 }, min_shared: 3)
   chosen.map(step => export.sources[step].id).join(" ")
 }
 
@@ -109,8 +114,7 @@ test "no shared article is shorter than --min-shared, and nothing so long is rep
     flowchart.steps.push(flowchart.steps[0])
   }
 
-  chosen = choose_heads(flowchart, Limits { max_steps: 1000, max_depth: 2 }, min_shared)
-  written = repeats.separate(flowchart, chosen)
+  written = divide(flowchart, Limits { max_steps: 1000, max_depth: 2 }, min_shared)
   for at, origin in written.origins {
     if written.heads.has(at) and not flowchart.starts.has(origin) {
       expect written_size(written, at) >= min_shared
@@ -153,7 +157,8 @@ fn DrawnBranch.steps(self, name: Str) -> Text {
 // How many steps would be written in an article that started at this one.
 fn size_as_article(steps: Str, id: Str) -> Size {
   flowchart = sketch(steps, "{id} {flow_starts}").chart
-  written_size(repeats.separate(flowchart, Set.of(flowchart.starts)), 0)
+  starts = Set.of(flowchart.starts)
+  written_size(repeats.separate(repeats.copy_replies(flowchart, starts), starts), 0)
 }
 
 test "branches are measured as they'd be written, whatever leads to their endings" (
@@ -183,7 +188,7 @@ test "a shared ending is measured as it would be written, whatever leads to its 
   size = size_as_article(steps, "s0")
   export = sketch(steps, flow_starts)
   for min_shared in size..=size + 1 {
-    chosen = choose_heads(export.chart, Limits { max_steps: 1000, max_depth: 2 }, min_shared)
+    chosen = head_steps(export.chart, Limits { max_steps: 1000, max_depth: 2 }, min_shared)
     expect chosen.any(step => export.sources[step].id == "s0") == (min_shared == size)
   }
 }

@@ -3,7 +3,8 @@ import ../samples { sketch }
 // The id of every step in the result, in alphabetical order.
 fn copied(steps: Str, starts: Str = "a") -> Text {
   export = sketch(steps, starts)
-  separated = separate(export.chart, Set.of(export.chart.starts))
+  heads = Set.of(export.chart.starts)
+  separated = separate(copy_replies(export.chart, heads), heads)
   separated.origins.map(origin => export.sources[origin].id).sorted().join("")
 }
 
