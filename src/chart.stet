@@ -15,6 +15,10 @@ pub data Chart { steps: List<Step>, starts: List<Size> }
 
 pub fn Chart.successors(self, at: Size) -> List<Size> { @steps[at].next.filter_map(next => next) }
 
+pub fn Chart.successors_except(self, at: Size, left_out: Set<Size>) -> List<Size> {
+  @steps[at].next.filter_map(next => if left_out.has(try next) { none } else { next })
+}
+
 // Whether every start and every way on, other than a dead end, is one of the chart's steps.
 pub spec fn Chart.is_whole(self) -> Bool {
   (every start in @starts { start < @steps.size }) and every step in @steps {

@@ -1,3 +1,4 @@
+import graph
 import ../samples { DrawnStep, from_drawn, sketch }
 
 // The steps of the chart that its articles start at.
