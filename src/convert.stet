@@ -2,15 +2,16 @@
 import ./chart { Chart }
 import ./check/verify
 import ./export { Export }
-import ./naming
 import ./output { Count, Limits, Page }
 import ./plan { Plan }
+import ./sentences
 import ./write/article { Article }
 import ./write/division
 import ./write/markdown
 import ./write/outline
 import ./write/parts
 import ./write/repeats { Separated }
+import ./write/titles { Titles }
 
 // The flows' own articles come first, in order, and then the planned ones.
 pub fn convert(
@@ -39,7 +40,7 @@ fn lay_out(export: Export, plan: Plan, limits: Limits, min_shared: Count) -> Lis
     if not flow_at.has(start) { flow_at[start] = flow }
   }
 
-  var titles = naming.Titles(flow_titles), next_steps_count = 0
+  var titles = Titles(flow_titles), next_steps_count = 0
   for entries in outline.outline(chart, heads, limits) {
     head = entries[0].step
     flow = flow_at.get(head)
@@ -67,7 +68,7 @@ fn lay_out(export: Export, plan: Plan, limits: Limits, min_shared: Count) -> Lis
 fn title_of(export: Export, step: Size, edit next_steps_count: Int) -> Text {
   if export.sources[step].title is some(given) { return given }
   screen = export.chart.steps[step].screen
-  if screen.warnings.is_empty() { return naming.title_from(screen.text) }
+  if screen.warnings.is_empty() { return sentences.title_from(screen.text) }
   next_steps_count += 1
   if next_steps_count == 1 { "Next steps" } else { "Next steps {next_steps_count}" }
 }

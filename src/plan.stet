@@ -1,9 +1,10 @@
 // Reads an editor's plan, whose format README.md describes.
 import json { Json }
 import ./export { Export, describe_error, is_tidied, tidy }
+import ./file_names { GivenNames }
 import ./likeness { title_key }
-import ./naming { GivenNames }
 import ./routes
+import ./sentences
 
 // An article that has to begin at this step, and have this title.
 pub data Planned { start: Size, title: Text }
@@ -183,13 +184,13 @@ fn Plan.add(
 // Any name that the program makes is allowed, even one with an accent that isn't composed. Only a
 // title that has an apostrophe between a letter and its accent makes such a name.
 fn is_file_name(file: Str, export: Export, entries: [EntryJson]) -> Bool {
-  if naming.is_well_spelled(file) { return true }
+  if file_names.is_well_spelled(file) { return true }
   titles = export.flow_titles
     + entries.filter_map(entry => entry.title)
     + export.sources.filter_map(source => source.title)
-    + export.chart.steps.map(step => naming.title_from(step.screen.text))
+    + export.chart.steps.map(step => sentences.title_from(step.screen.text))
 
-  titles.any(title => naming.is_named_after(file, title))
+  titles.any(title => file_names.is_named_after(file, title))
 }
 
 // What an entry may name, and what the export and the earlier entries have used up.

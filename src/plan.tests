@@ -204,11 +204,11 @@ fn expect_its_names_allowed(title: Str) {
       2 => other = entry("b", title)
       else => {
         export.chart.steps[1].screen.text = title
-        own = naming.title_from(title)
+        own = sentences.title_from(title)
       }
     }
 
-    for file in naming.file_names([own, own, "{own} (2) (part 10)"]) {
+    for file in file_names.for_titles([own, own, "{own} (2) (part 10)"]) {
       entries = "{flow_entry(export.flow_titles[0], file)}, {other}"
       expect parse(`{"articles": [` + entries + "]}", export) succeeds
     }
@@ -280,7 +280,7 @@ test "a wrong entry is named even if the rest of the plan is wrong too" {
 
 test "an entry isn't blamed for a file that's named after a later, malformed one's title" {
   title = "Cafe'\u{301}"
-  first = flow_entry("Flow a", naming.file_names([title])[0])
+  first = flow_entry("Flow a", file_names.for_titles([title])[0])
   expect_names_entry(refusal(first), 1)
   expect_names_entry(refusal("{first}, \{\"start\": 4, \"title\": {json.quote(title)}}"), 2)
 }

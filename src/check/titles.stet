@@ -1,10 +1,11 @@
 // Checks articles' titles and file names. A reader picks an article by them, and sees them ahead of
 // any warning.
 import ../export { Export }
+import ../file_names
 import ../likeness { title_key }
-import ../naming
 import ../output { Page }
 import ../plan { Plan }
+import ../sentences
 import ./paragraphs { Document }
 import ./reader { Reading }
 
@@ -58,7 +59,7 @@ spec fn is_title_for(title: Str, export: Export, at: Int) -> Bool {
   step = export.chart.steps.get(at) else return false
   if source.title is some(given) { return title == given }
   if step.screen.warnings.is_empty() {
-    title == naming.title_from(step.screen.text)
+    title == sentences.title_from(step.screen.text)
   } else {
     title == "Next steps" or any number: Int { title == "Next steps {number}" }
   }
@@ -85,8 +86,8 @@ pub spec fn are_unlike(documents: [Document]) -> Bool {
 // than those do.
 pub spec fn name_the_files(documents: [Document], pages: [Page], plan: Plan) -> Bool {
   names = pages.map(page => page.file)
-  names == naming.file_names(documents.map(document => document.title), plan.files)
-    and naming.are_as_given(names, plan.files)
+  names == file_names.for_titles(documents.map(document => document.title), plan.files)
+    and file_names.are_as_given(names, plan.files)
 }
 
 // `origins` has the step of the export that each step of the reading is a copy of.
@@ -130,7 +131,7 @@ pub fn check(pages: [Page], reading: Reading, export: Export, plan: Plan, origin
     earlier_keys[key] = at
   }
 
-  names = naming.file_names(documents.map(document => document.title), plan.files)
+  names = file_names.for_titles(documents.map(document => document.title), plan.files)
   if names != pages.map(page => page.file) {
     fail BadTitle { reason: "a file isn't named after its title" }
   }
@@ -186,7 +187,7 @@ fn suits(title: Str, export: Export, at: Size) -> Bool {
 
   screen = export.chart.steps[at].screen
   if export.sources[at].title is some(given) { return title == given }
-  if screen.warnings.is_empty() { return title == naming.title_from(screen.text) }
+  if screen.warnings.is_empty() { return title == sentences.title_from(screen.text) }
   number = title.trim_prefix("Next steps ").to_int() else return title == "Next steps"
   title == "Next steps {number}"
 }

@@ -1,7 +1,7 @@
 // Writes articles in CommonMark. A step's text is never bold or in italics, so that it can't be
 // mistaken for a label, a warning or a direction.
 import ../chart { Chart }
-import ../naming { GivenNames }
+import ../file_names { GivenNames }
 import ../output { Page }
 import ./article { Article, Entry }
 
@@ -17,7 +17,7 @@ type Writer {
 }
 
 pub fn write(chart: Chart, articles: [Article], given: GivenNames = GivenNames {}) -> List<Page> {
-  files = naming.file_names(articles.map(article => article.title), given)
+  files = file_names.for_titles(articles.map(article => article.title), given)
   var writer = Writer { chart, articles, files, places: find_places(chart, articles) }
   writer.anchored = writer.find_anchored()
   List.filled_by(articles.size, at => Page {
