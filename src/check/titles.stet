@@ -1,9 +1,7 @@
-// Checks articles' titles and file names. A reader picks an article by them, and sees them ahead of
-// any warning.
+// Checks articles' titles. A reader picks an article by its title, and sees that ahead of any
+// warning.
 import ../export { Export }
-import ../file_names
 import ../likeness { title_key }
-import ../output { Page }
 import ../plan { Plan }
 import ../sentences
 import ./paragraphs { Document }
@@ -82,20 +80,10 @@ pub spec fn are_unlike(documents: [Document]) -> Bool {
   }
 }
 
-// The names are worked out from the titles and the plan alone, so they can't give away any more
-// than those do.
-pub spec fn name_the_files(documents: [Document], pages: [Page], plan: Plan) -> Bool {
-  names = pages.map(page => page.file)
-  names == file_names.for_titles(documents.map(document => document.title), plan.files)
-    and file_names.are_as_given(names, plan.files)
-}
-
 // `origins` has the step of the export that each step of the reading is a copy of.
-pub fn check(pages: [Page], reading: Reading, export: Export, plan: Plan, origins: [Size]) {
+pub fn check(reading: Reading, export: Export, plan: Plan, origins: [Size]) {
   claim if succeeds {
-    are_right(reading, export, plan)
-      and are_unlike(reading.documents)
-      and name_the_files(reading.documents, pages, plan)
+    are_right(reading, export, plan) and are_unlike(reading.documents)
   }
 
   documents = reading.documents
@@ -129,11 +117,6 @@ pub fn check(pages: [Page], reading: Reading, export: Export, plan: Plan, origin
     }
 
     earlier_keys[key] = at
-  }
-
-  names = file_names.for_titles(documents.map(document => document.title), plan.files)
-  if names != pages.map(page => page.file) {
-    fail BadTitle { reason: "a file isn't named after its title" }
   }
 }
 
@@ -199,59 +182,4 @@ fn continues(name: Str, documents: [Document], at: Size, earlier_keys: Map<Text,
   (whole, number) = cut_number(name, "part ") else return false
   earlier = earlier_keys.get(title_key(whole)) else return false
   name == "{documents[earlier].title} (part {number})"
-}
-
-// Each article is marked as left to name, at its first step, unless an editor gave it its title. A
-// flow's article or a planned one never is.
-pub spec fn are_marked(
-  pages: [Page],
-  reading: Reading,
-  origins: [Size],
-  export: Export,
-  plan: Plan,
-) -> Bool {
-  opaque
-
-  every at, page in pages {
-    if at < export.flow_titles.size + plan.articles.size {
-      page.to_name is none
-    } else {
-      is_marked_or_titled(page, at, reading, origins, export)
-    }
-  }
-}
-
-spec fn is_marked_or_titled(
-  page: Page,
-  at: Int,
-  reading: Reading,
-  origins: [Size],
-  export: Export,
-) -> Bool {
-  start = reading.chart.starts.get(at) else return false
-  origin = origins.get(start) else return false
-  source = export.sources.get(origin) else return false
-  document = reading.documents.get(at) else return false
-  if page.to_name is some(step) { step == origin } else { source.title == document.title }
-}
-
-pub fn check_marks(pages: [Page], reading: Reading, origins: [Size], export: Export, plan: Plan) {
-  claim if succeeds { are_marked(pages, reading, origins, export, plan) }
-
-  for at, page in pages {
-    origin = origins[reading.chart.starts[at]]
-    own_title = export.sources[origin].title
-    title = reading.documents[at].title
-    is_sound = if at < export.flow_titles.size + plan.articles.size {
-      page.to_name is none
-    } else if page.to_name is some(step) {
-      step == origin
-    } else {
-      own_title == title
-    }
-
-    if not is_sound {
-      fail BadTitle { reason: "the list of what's left to name is wrong" }
-    }
-  }
 }

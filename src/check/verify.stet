@@ -3,11 +3,13 @@ import ../chart { Chart, Step, walk }
 import ../export { Export }
 import ../output { Limits, Page }
 import ../plan { Plan }
+import ./files
 import ./links
 import ./paragraphs { Document }
 import ./ranges
 import ./reader { Reading }
 import ./titles
+import ./to_name
 
 // The articles are wrong, which is a bug in this program.
 pub data Mismatch { reason: Text }
@@ -22,11 +24,11 @@ pub spec fn are_faithful(pages: [Page], export: Export, plan: Plan, limits: Limi
     and ranges.are_sound(reading.documents)
     and titles.are_right(reading, export, plan)
     and titles.are_unlike(reading.documents)
-    and titles.name_the_files(reading.documents, pages, plan)
+    and files.are_well_named(reading.documents, pages, plan)
     and any origins: List<Size> {
       are_origins(origins, reading.chart, export.chart)
         and are_placed(reading, origins, export, plan)
-        and titles.are_marked(pages, reading, origins, export, plan)
+        and to_name.are_marked(pages, reading, origins, export, plan)
     }
 }
 
@@ -51,9 +53,10 @@ pub fn verify(export: Export, limits: Limits, pages: [Page], plan: Plan = Plan {
   links.check(pages, reading.documents) catch e { fail Mismatch { reason: "{e.file}: {e.reason}" } }
   ranges.check(reading.documents) catch e { fail Mismatch { reason: e.reason } }
 
-  titles.check(pages, reading, export, plan, origins) catch e { fail Mismatch { reason: e.reason } }
+  titles.check(reading, export, plan, origins) catch e { fail Mismatch { reason: e.reason } }
+  files.check(reading.documents, pages, plan) catch e { fail Mismatch { reason: e.reason } }
   check_places(reading, origins, export, plan)
-  titles.check_marks(pages, reading, origins, export, plan) catch e {
+  to_name.check(pages, reading, origins, export, plan) catch e {
     fail Mismatch { reason: e.reason }
   }
 }
