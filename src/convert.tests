@@ -7,6 +7,7 @@ import ./export as exports
 import ./plan { Planned }
 import ./routes
 import ./samples { DrawnStep, from_drawn, sketch }
+import ./write/division
 
 fn texts(steps: Str, starts: Str = "a", max_steps: Int = 20) -> List<Text> {
   convert(sketch(steps, starts), Limits { max_steps, max_depth: 2 }, min_shared: 3)
