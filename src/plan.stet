@@ -72,86 +72,89 @@ spec fn adds_nothing(plan: Plan, entries: [EntryJson], export: Export) -> Bool {
 pub fn parse(source: [u8], export: Export) -> Plan {
   claim if succeeds { is_read_from(result, source, export) }
 
-  given = json.decode_strict<PlanJson>(source) catch e {
-    refuse_wrong_entry(source, export)
-    fail BadPlan { message: describe_error(e) }
-  }
-
-  from_entries(given.articles, export)
+  // The entries that could be decoded are checked first, since the first wrong one is to be named.
+  decoded = decode(source)
+  plan = from_entries(decoded, export)
+  if decoded.fault is some(message) { fail BadPlan { message } }
+  plan
 }
 
-// `faults` says what's wrong with the JSON of the entries at those positions.
-fn from_entries(entries: [EntryJson], export: Export, faults: Map<Size, Text> = Map()) -> Plan {
+// As much of a plan as could be decoded.
+data Decoded {
+  entries: List<EntryJson>,       // These stop before the first malformed one.
+  later_titles: List<Text> = [],  // The titles in the rest, since a `file` may be named after one.
+  fault: Text? = none,            // What's wrong with that entry, or else with the plan as a whole.
+}
+
+fn decode(source: [u8]) -> Decoded {
+  claim if result.fault is none {
+    json.decode_strict<PlanJson>(source) returns given and given.articles == result.entries
+  }
+
+  given = json.decode_strict<PlanJson>(source) catch e { return salvage(source, e) }
+  Decoded { entries: given.articles }
+}
+
+// Decodes an entry at a time, for a plan that couldn't be decoded as a whole.
+fn salvage(source: [u8], error: json.Error) -> Decoded {
+  claim result.fault is not none
+
+  var decoded = Decoded { entries: [], fault: describe_error(error) }
+  any_json = json.Options { allow_duplicates: true, keep_deeper_raw: true }
+  document = json.parse_with(source, any_json) catch _ { return decoded }
+  members = document.root().as_object() else return decoded
+  articles = members.first_where(member => member.name == "articles") else return decoded
+  nodes = (articles.value.as_list() else return decoded).list()
+  for at, node in nodes {
+    entry = node.decode_strict<EntryJson>() catch e {
+      path = e.path.trim_prefix("articles[{at}]").trim_prefix(".")
+      name = entry_name(at, node.at("start").as_text(), node.at("flow").as_text())
+      decoded.fault = "{name}: {describe_error(json.Error { ..e, path })}"
+      decoded.later_titles = nodes[at..].filter_map(later => later.at("title").as_text())
+      break
+    }
+
+    decoded.entries.push(entry)
+  }
+
+  decoded
+}
+
+fn entry_name(at: Size, start: Str?, flow: Str?) -> Text {
+  if start is some(id) { return "entry {at + 1}, step {json.quote(id)}" }
+  if flow is some(title) { "entry {at + 1}, flow {json.quote(title)}" } else { "entry {at + 1}" }
+}
+
+fn from_entries(decoded: Decoded, export: Export) -> Plan {
   claim if succeeds {
-    (every entry in entries { is_kept(entry, result, export) })
-      and adds_nothing(result, entries, export)
+    (every entry in decoded.entries { is_kept(entry, result, export) })
+      and adds_nothing(result, decoded.entries, export)
   }
 
   var checker = Checker(export), plan = Plan {}
-  for at, entry in entries {
-    if faults.get(at) is some(reason) { fail entry.refusal(at, reason) }
-    plan.add(entry, entries, export, edit checker) catch e { fail entry.refusal(at, e.reason) }
+  for at, entry in decoded.entries {
+    plan.add(entry, decoded, export, edit checker) catch e {
+      fail BadPlan { message: "{entry_name(at, entry.start, entry.flow)}: {e.reason}" }
+    }
   }
 
   plan
 }
 
-// For a plan that can't be decoded as a whole, fails at its first wrong entry, if it has one. That
-// may come before the one that couldn't be decoded.
-fn refuse_wrong_entry(source: [u8], export: Export) {
-  any_json = json.Options { allow_duplicates: true, keep_deeper_raw: true }
-  document = json.parse_with(source, any_json) catch _ { return }
-  members = document.root().as_object() else return
-  articles = members.first_where(member => member.name == "articles") else return
-  nodes = articles.value.as_list() else return
-  var entries = List<EntryJson>(), faults = Map<Size, Text>()
-  for at, node in nodes.list() {
-    entries.push(node.decode_strict<EntryJson>() catch e {
-      path = e.path.trim_prefix("articles[{at}]").trim_prefix(".")
-      faults[at] = describe_error(json.Error { ..e, path })
-      salvage(node)
-    })
-  }
-
-  _ = from_entries(entries, export, faults)
-}
-
-// Enough of a malformed entry to name it, and to allow a `file` that's named after its title.
-fn salvage(entry: json.Node) -> EntryJson {
-  EntryJson {
-    start: entry.at("start").as_text(),
-    flow: entry.at("flow").as_text(),
-    title: entry.at("title").as_text(),
-    file: none,
-  }
-}
-
 data Mistake { reason: Text }
 
-fn EntryJson.refusal(self, at: Size, reason: Str) -> BadPlan {
-  BadPlan { message: "entry {at + 1}{@subject()}: {reason}" }
-}
-
-fn EntryJson.subject(self) -> Text {
-  if @start is some(id) { return ", step {json.quote(id)}" }
-  if @flow is some(title) { ", flow {json.quote(title)}" } else { "" }
-}
-
-// `entries` is all of the plan's, this one among them.
-fn Plan.add(
-  edit self,
-  entry: EntryJson,
-  entries: [EntryJson],
-  export: Export,
-  edit checker: Checker,
-) {
-  proved require checker.indexes(export), entries.has(entry), adds_nothing(self, entries, export)
+fn Plan.add(edit self, entry: EntryJson, decoded: Decoded, export: Export, edit checker: Checker) {
+  proved require checker.indexes(export),
+    decoded.entries.has(entry),
+    adds_nothing(self, decoded.entries, export)
   claim if succeeds {
-    checker.indexes(export) and adds_nothing(self, entries, export) and is_kept(entry, self, export)
+    checker.indexes(export)
+      and adds_nothing(self, decoded.entries, export)
+      and is_kept(entry, self, export)
   }
 
   claim if succeeds {
-    every other in entries {
+    every other in decoded.entries {
       if is_kept(other, old self, export) { is_kept(other, self, export) }
     }
   }
@@ -170,7 +173,7 @@ fn Plan.add(
   }
 
   file = entry.file else return
-  if not is_file_name(file, export, entries) {
+  if not is_file_name(file, export, decoded) {
     fail Mistake { reason: "{json.quote(file)} isn't a file name" }
   }
 
@@ -183,10 +186,11 @@ fn Plan.add(
 
 // Any name that the program makes is allowed, even one with an accent that isn't composed. Only a
 // title that has an apostrophe between a letter and its accent makes such a name.
-fn is_file_name(file: Str, export: Export, entries: [EntryJson]) -> Bool {
+fn is_file_name(file: Str, export: Export, decoded: Decoded) -> Bool {
   if file_names.is_well_spelled(file) { return true }
   titles = export.flow_titles
-    + entries.filter_map(entry => entry.title)
+    + decoded.entries.filter_map(entry => entry.title)
+    + decoded.later_titles
     + export.sources.filter_map(source => source.title)
     + export.chart.steps.map(step => sentences.title_from(step.screen.text))
 
