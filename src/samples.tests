@@ -41,6 +41,26 @@ fn next_field(id: Str) -> Text {
   if id.is_empty() { "" } else { ", \"next\": \"{id}\"" }
 }
 
+// All that may follow a step's id, in a sketch of three steps with at most two answers each.
+fn small_shapes() -> List<Text> {
+  ways = ["a", "b", "c", ""]
+  var shapes: List<Text> = [""]
+  for first in ways {
+    shapes.push(">{first}")
+    for second in ways { shapes.push("?{first},{second}") }
+  }
+
+  shapes
+}
+
+pub fn every_chart_of_three_steps() -> List<Export> {
+  shapes = small_shapes()
+  shapes.flat_map(a => shapes.flat_map(b => shapes.map(c => sketch("a{a} b{b} c{c}"))))
+}
+
+// A limit for tests to generate.
+pub type SmallCount = Int where 1 <= it <= 4
+
 // A step for tests to generate. A way on goes some steps ahead, so that most steps are reached, or
 // else to any step at all, which makes loops.
 pub data DrawnStep { shape: DrawnShape, is_guarded: Bool, starts_a_flow: Int where 0 <= it < 16 }
