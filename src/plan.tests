@@ -1,24 +1,42 @@
 import unicode
 import ./samples { Spelling, edited, paths_in, sketch }
 
-// No flow leads to x or y.
-fn with_entries(entries: Str) -> Plan {
-  parse(`{"articles": [` + entries + "]}", sketch("a>c b>c c>d d x>y y>d", starts: "a b"))
+type Outcome = accepted(Plan) | refused(Text)
+
+// The export's flows start at a and b. They both lead to c and d, and neither leads to x or y.
+fn attempt(source: Str) -> Outcome {
+  export = sketch("a>c b>c c>d d x>y y>d", starts: "a b")
+  :accepted(parse(source, export) catch BadPlan(e) { return :refused(e.message) })
 }
 
-fn refusal(entries: Str) -> Text {
-  _ = with_entries(entries) catch BadPlan(e) { return e.message }
-  "accepted"
+fn Outcome.plan(self) -> Plan? {
+  if self is :accepted(plan) { plan } else { none }
 }
+
+fn Outcome.message(self) -> Text {
+  if self is :refused(message) { message } else { "accepted" }
+}
+
+fn source_with(entries: Str) -> Text { `{"articles": [` + entries + "]}" }
+
+fn refusal(entries: Str) -> Text { attempt(source_with(entries)).message() }
 
 fn entry(start: Str, title: Str) -> Text {
   "\{\"start\": {json.quote(start)}, \"title\": {json.quote(title)}}"
 }
 
+fn flow_entry(flow: Str, file: Str) -> Text {
+  "\{\"flow\": {json.quote(flow)}, \"file\": {json.quote(file)}}"
+}
+
+fn file_entry(start: Str, file: Str) -> Text {
+  "\{\"start\": \"{start}\", \"title\": \"{start}\", \"file\": {json.quote(file)}}"
+}
+
 test "a plan has the articles that a reader can get to, in its own order, with trimmed titles" {
-  expect with_entries(
-    "{entry("d", " Last \r\n one\u{feff}")}, {entry("y", "Y")}, {entry("c", "C")}"
-  ).articles == [Planned { start: 3, title: "Last\none" }, Planned { start: 2, title: "C" }]
+  entries = "{entry("d", " Last \r\n one\u{feff}")}, {entry("y", "Y")}, {entry("c", "C")}"
+  expect attempt(source_with(entries)).plan()?.articles
+    == [Planned { start: 3, title: "Last\none" }, Planned { start: 2, title: "C" }]
 }
 
 test "a plan with a missing, unknown or misplaced field is refused" {
@@ -29,39 +47,45 @@ test "a plan with a missing, unknown or misplaced field is refused" {
     `{"articles": null}`,
     `{"articles": [], "flows": []}`,
     `{"articles": [{}]}`,
-    `{"articles": [{"start": "b"}]}`,
+    `{"articles": [{"start": "c"}]}`,
     `{"articles": [{"title": "B"}]}`,
-    `{"articles": [{"start": "b", "title": "B", "name": "b.md"}]}`,
-    `{"articles": [{"start": "b", "title": "B", "title": "C"}]}`,
-    `{"articles": [{"start": "b", "file": "b.md"}]}`,
+    `{"articles": [{"start": "c", "title": "B", "name": "b.md"}]}`,
+    `{"articles": [{"start": "c", "title": "B", "title": "C"}]}`,
+    `{"articles": [{"start": "c", "file": "b.md"}]}`,
     `{"articles": [{"file": "b.md"}]}`,
     `{"articles": [{"flow": "Flow a"}]}`,
     `{"articles": [{"flow": "Flow a", "file": null}]}`,
     `{"articles": [{"flow": "Flow a", "file": "b.md", "title": "B"}]}`,
-    `{"articles": [{"flow": "Flow a", "start": "b", "file": "b.md"}]}`,
-    `{"articles": [{"flow": "Flow a", "start": "b", "file": "b.md", "title": "B"}]}`,
+    `{"articles": [{"flow": "Flow a", "start": "c", "file": "b.md"}]}`,
+    `{"articles": [{"flow": "Flow a", "start": "c", "file": "b.md", "title": "B"}]}`,
   )
 
-  expect parse(source, sketch("a>b b")) fails BadPlan { .. }
+  expect attempt(source) is :refused(_)
 }
 
 const every_field = """
   \{"articles": [
-    \{"start": "b", "flow": null, "title": "B", "file": "b.md"},
+    \{"start": "c", "flow": null, "title": "B", "file": "b.md"},
     \{"start": null, "flow": "Flow a", "title": null, "file": "a.md"}
   ]}
   """
 
-fn accepted(source: Str) -> Plan? {
-  parse(source, sketch("a>b b")) catch _ { return none }
-}
-
 test "a null gives just what leaving its field out gives, and is refused in a list" {
-  expect accepted(every_field) is not none
+  expect attempt(every_field) is :accepted(_)
   for path in paths_in(json.parse(every_field).tree()) {
     name = path.last() else continue
-    expect accepted(edited(every_field, path, :null))
-      == if name.to_int() is none { accepted(edited(every_field, path, none)) } else { none }
+    left_out = attempt(edited(every_field, path, none)).plan()
+    expect attempt(edited(every_field, path, :null)).plan()
+      == if name.to_int() is none { left_out } else { none }
+  }
+}
+
+test "an unknown field is named, wherever it is" {
+  name = each("colour", "größe", "a b")
+  value = each(json.Tree.null, json.Tree.text("red"))
+  places: List<List<Text>> = [[], ["articles", "0"], ["articles", "1"]]
+  for place in places {
+    expect attempt(edited(every_field, place + [name], value)).message().contains("{name}\"")
   }
 }
 
@@ -92,14 +116,6 @@ test "two entries are refused just if their titles are alike, reachable or not" 
   }
 }
 
-fn flow_entry(flow: Str, file: Str) -> Text {
-  "\{\"flow\": {json.quote(flow)}, \"file\": {json.quote(file)}}"
-}
-
-fn file_entry(start: Str, file: Str) -> Text {
-  "\{\"start\": \"{start}\", \"title\": \"{start}\", \"file\": {json.quote(file)}}"
-}
-
 test "each file goes to its entry's article, and an unreachable step's goes to none" {
   entries = [
     file_entry("x", "x.md"),
@@ -108,7 +124,7 @@ test "each file goes to its entry's article, and an unreachable step's goes to n
     file_entry("c", "c.md"),
   ]
 
-  expect with_entries(entries.join(", ")).files == GivenNames {
+  expect attempt(source_with(entries.join(", "))).plan()?.files == GivenNames {
     of_article: Map.of_pairs([(Size(1), "b.md"), (Size(3), "c.md")]),
     all: Set.of(["x.md", "b.md", "c.md"]),
   }
@@ -210,7 +226,7 @@ fn expect_its_names_allowed(title: Str) {
 
     for file in file_names.for_titles([own, own, "{own} (2) (part 10)"]) {
       entries = "{flow_entry(export.flow_titles[0], file)}, {other}"
-      expect parse(`{"articles": [` + entries + "]}", export) succeeds
+      expect parse(source_with(entries), export) succeeds
     }
   }
 }
@@ -261,11 +277,6 @@ test "a plan is refused at its first wrong entry, whatever is wrong with it or c
   }
 }
 
-fn source_refusal(source: Str) -> Text {
-  _ = parse(source, sketch("a>b b")) catch BadPlan(e) { return e.message }
-  "accepted"
-}
-
 test "a wrong entry is named even if the rest of the plan is wrong too" {
   around = each(
     `{"colour": 1, "articles": [ENTRY]}`,
@@ -274,7 +285,7 @@ test "a wrong entry is named even if the rest of the plan is wrong too" {
   )
 
   for wrong in wrong_entries() {
-    expect_names_entry(source_refusal(around.replace("ENTRY", wrong)), 1)
+    expect_names_entry(attempt(around.replace("ENTRY", wrong)).message(), 1)
   }
 }
 
@@ -283,13 +294,4 @@ test "an entry isn't blamed for a file that's named after a later, malformed one
   first = flow_entry("Flow a", file_names.for_titles([title])[0])
   expect_names_entry(refusal(first), 1)
   expect_names_entry(refusal("{first}, \{\"start\": 4, \"title\": {json.quote(title)}}"), 2)
-}
-
-test "an unknown field is named, wherever it is" {
-  name = each("colour", "größe", "a b")
-  value = each(json.Tree.null, json.Tree.text("red"))
-  places: List<List<Text>> = [[], ["articles", "0"], ["articles", "1"]]
-  for place in places {
-    expect source_refusal(edited(every_field, place + [name], value)).contains("{name}\"")
-  }
 }
