@@ -1,7 +1,8 @@
 #!/usr/bin/env python3
 """Follows the articles for very large exports, of each shape that could be slow or overflow the stack."""
-from following import check, make_export
-from reading import read_folder
+from support.markdown import read_folder
+from support.samples import make_export
+from support.walk import check
 
 N = 30_000
 LARGE = {

@@ -15,7 +15,8 @@ from pathlib import Path
 from urllib.parse import unquote
 from xml.etree import ElementTree
 
-from following import Article, Link, Paragraph, check, make_export, random_export, title_key, with_repeated_warnings
+from support.samples import make_export, random_export, with_repeated_warnings
+from support.walk import Article, Link, Paragraph, check, title_key
 
 LINE_BREAK = "\ue000"  # Stands for the <br> in a text, to tell it from the break after a warning.
 

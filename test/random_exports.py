@@ -1,7 +1,8 @@
 #!/usr/bin/env python3
 """Follows the built program's articles for tangled random exports with awkward text."""
-from following import check, random_export, random_plan, with_repeated_warnings
-from reading import read_folder
+from support.markdown import read_folder
+from support.samples import random_export, random_plan, with_repeated_warnings
+from support.walk import check
 
 AWKWARD = ["", "", "1. ", "- ", "*Stop here.* ", "**Warning:** ", "a\n\n", "[x](y.md) ", "\\", "<br>", "é&lt;"]
 for seed in range(200):

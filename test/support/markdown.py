@@ -2,7 +2,7 @@
 import os
 import re
 
-from following import Article, Link, Paragraph
+from support.walk import Article, Link, Paragraph
 
 TEXT = r"(?:\\[^\n]|<br>|[^\\*<\n])+?"
 LINE = r"(?:\\[^\n]|[^\\*<\n])+?"
