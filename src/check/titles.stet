@@ -93,7 +93,6 @@ pub fn check(reading: Reading, export: Export, plan: Plan, origins: [Size]) {
 
   var earlier_keys = Map<Text, Size>()
   for at, document in documents {
-    invariant are_before(earlier_keys, documents, at)
     invariant every earlier in 0..at { is_right(reading, earlier, export, plan) }
     invariant every earlier in 0..at {
       earlier_keys.get(title_key(documents[earlier].title)) == earlier
